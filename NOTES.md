@@ -1,0 +1,23 @@
+# Notes
+
+## Open questions
+- **Who competes with whom?** Taken as: each shop has at most one category, and two different shops
+  of one category compete. If a shop straddles two categories, they have to be merged.
+- **Does "placed first" mean priority or position?** Taken as priority: required notices get their
+  time before any booking. A loop also opens with one, but the rest are spread through it.
+- **May a booking run on only some of its screens?** Taken as no. If one screen can't take it, it's
+  on none.
+- **Should a booking be refused if its repeats can't be spaced?** Taken as no. It's accepted, and the
+  preview says that it plays back to back.
+- **Who removes a clip on the day that it expires?** The players know no dates, so somebody has to
+  run `prepare` again. The preview says on which day.
+
+## Rules that must always hold
+1. An accepted booking plays exactly its promised number of times on every screen of its zones. Any
+   other booking for that day plays nowhere, and the manager is told why.
+2. No loop is longer than its screen's limit.
+3. Competing shops are never next to each other, even where the loop starts again.
+4. A required notice never loses a play to an advertisement.
+5. A prepared folder holds no clip that has expired, hasn't started or belongs to another zone.
+6. No booking is turned away that could be added to the loops as they stand.
+7. No folder is left half replaced, and the manager's own files are never changed.
