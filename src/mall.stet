@@ -1,0 +1,56 @@
+// What the manager supplies: the screens, and the notices and bookings to show on them.
+import time { Date }
+
+pub type Milliseconds = Int where it >= 1
+pub type Plays = Int where it >= 1
+
+pub data Screen { name: Text, zone: Text, limit: Milliseconds }
+
+// A shop with no category competes with nobody.
+pub data Shop { name: Text, category: Text? }
+
+pub type Kind = required_notice | optional_notice | booking(Shop)
+
+// A notice or a booking. For an optional notice, `plays` is the most that it may get in a loop.
+pub data Item {
+  id: Text,
+  kind: Kind,
+  clip: Text,
+  length: Milliseconds,
+  plays: Plays,
+  zones: List<Text>,
+  first_day: Date,
+  last_day: Date?,
+}
+
+// Items are in order of priority, and their ids differ. Each zone, shop and category is spelled in
+// just one way, so names can be compared with `==`.
+pub data Mall { screens: List<Screen>, items: List<Item> }
+
+pub fn Item.shop(self) -> read Shop? {
+  if @kind is :booking(shop) { shop } else { none }
+}
+
+pub fn Item.runs_on(self, day: Date) -> Bool {
+  // Nothing runs early or after it has expired.
+  claim if day < @first_day { not result }
+  claim if @last_day is some(last) and last < day { not result }
+
+  // A shop gets both the first and the last day that it booked.
+  claim if @last_day is some(last) and @first_day <= day <= last { result }
+
+  @first_day <= day and day <= (@last_day else day)
+}
+
+pub fn Item.is_for(self, screen: Screen) -> Bool { @zones.has(screen.zone) }
+
+// Returns the first day after `day` on which something starts or has expired.
+pub fn Mall.next_change(self, day: Date) -> Date? {
+  @items.filter_map(item => item.next_change(day)).min()
+}
+
+fn Item.next_change(self, day: Date) -> Date? {
+  if day < @first_day { return @first_day }
+  last = try @last_day
+  if day <= last { last.plus_days(1) } else { none }
+}
