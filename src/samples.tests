@@ -33,3 +33,46 @@ pub fn required(id: Str, plays: Int = 1, seconds: Int = 10) -> Item {
 pub fn optional(id: Str, plays: Int = 1, seconds: Int = 10) -> Item {
   item(id, :optional_notice, plays, seconds)
 }
+
+// A small cast for generated loops, so that shops and categories often repeat.
+pub table Cast  | id: Str | category: Str {
+  ramen_a       | "A1"    | "ramen"
+  ramen_a_again | "A2"    | "ramen"
+  ramen_b       | "B"     | "ramen"
+  ramen_c       | "C"     | "ramen"
+  coffee_d      | "D"     | "coffee"
+  coffee_e      | "E"     | "coffee"
+  key_cutter    | "K"     | ""
+  notice        | "N"     | ""
+}
+
+pub fn Cast.item(self) -> Item {
+  if self is :notice { return required(@id) }
+  booking(@id, if @category.is_empty() { none } else { @category })
+}
+
+pub fn ids(plays: [Item]) -> Text { plays.map(play => play.id).join(" ") }
+
+fn are_rivals(a: Item, b: Item) -> Bool {
+  (:booking(one), :booking(other)) = (a.kind, b.kind) else return false
+  one.category is not none and one.category == other.category and one.name != other.name
+}
+
+pub fn has_rivals_together(plays: [Item]) -> Bool {
+  any i in 0..plays.size { are_rivals(plays[i], plays[(i + 1) % plays.size]) }
+}
+
+// A slow model, which searches every order of the plays for one that keeps competitors apart.
+pub fn has_safe_order(plays: [Item]) -> Bool {
+  plays.is_empty() or can_finish(plays[..1], plays[1..])
+}
+
+fn can_finish(placed: [Item], rest: [Item]) -> Bool {
+  if rest.is_empty() { return not has_rivals_together(placed) }
+  for i, next in rest {
+    if rest[..i].has(next) or are_rivals(placed[placed.size - 1], next) { continue }
+    if can_finish(placed + [next], rest[..i] + rest[i + 1..]) { return true }
+  }
+
+  false
+}
