@@ -1,8 +1,8 @@
 // Puts a loop's plays in an order in which no competitors meet.
 //
-// A shop may follow itself, so a category with k shops in a loop needs just k plays from outside
-// it, one at each change of shop. That is also enough. So the order can be built from the front
-// with no backtracking, by never making a choice that leaves a category short.
+// A shop may follow itself, so a category with several shops in a loop needs just one play from
+// outside it for each shop. That is also enough. So the order can be built from the front with no
+// backtracking, by never making a choice that leaves a category short.
 import ./slots { Slot }
 
 // Finds such an order whenever there is one, and keeps to the given order as far as it can.
