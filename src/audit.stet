@@ -1,0 +1,50 @@
+// The rules that every finished loop has to keep. These share no code with the planner's
+// counting and ordering, so that they can catch its mistakes.
+import time { Date }
+import ./mall { Item, Mall, Screen }
+
+// One screen's files, in the order in which it plays them.
+pub data Loop { screen: Screen, plays: List<Item> }
+
+pub fn Loop.length(self) -> Int { @plays.sum(play => play.length) }
+
+// `left_out` has the ids of the items that the manager is told weren't placed.
+pub fn keeps_rules(mall: Mall, day: Date, loops: [Loop], left_out: Set<Text>) -> Bool {
+  loops.map(made => made.screen) == mall.screens
+    and loops.all(made => made.length() <= made.screen.limit)
+    and loops.all(made => made.separates_competitors())
+    and loops.all(made => made.plays.all(play => is_due(play, made.screen, day, left_out)))
+    and loops.all(made => made.keeps_promises(mall.items, day, left_out))
+    and mall.items.all(item => item.kind is not :required_notice or not left_out.has(item.id))
+}
+
+fn is_due(item: Item, screen: Screen, day: Date, left_out: Set<Text>) -> Bool {
+  item.runs_on(day) and item.is_for(screen) and not left_out.has(item.id)
+}
+
+fn Loop.keeps_promises(self, items: [Item], day: Date, left_out: Set<Text>) -> Bool {
+  items.all(item => {
+    not is_due(item, @screen, day, left_out)
+      or is_right_count(item, @plays.count(play => play == item))
+  })
+}
+
+fn is_right_count(item: Item, count: Int) -> Bool {
+  if item.kind is :optional_notice { count <= item.plays } else { count == item.plays }
+}
+
+fn Loop.separates_competitors(self) -> Bool {
+  claim if result {
+    every at in 1..@plays.size { not compete(@plays[at - 1], @plays[at]) }
+  }
+
+  claim if result and @plays.size > 0 { not compete(@plays[@plays.size - 1], @plays[0]) }
+
+  every at in 0..@plays.size { not compete(@plays[at], @plays[(at + 1) % @plays.size]) }
+}
+
+fn compete(a: Item, b: Item) -> Bool {
+  one = a.shop() else return false
+  other = b.shop() else return false
+  one.name != other.name and one.category is not none and one.category == other.category
+}
