@@ -1,0 +1,49 @@
+// One day's loops for the whole mall, and what couldn't be placed in them.
+import time { Date }
+import ./admission { Unplaced, admit_bookings, admit_notices }
+import ./audit { Loop, keeps_rules }
+import ./lineup { Lineup }
+import ./mall { Item, Mall }
+import ./spacing { arrange }
+
+pub type Plan {
+  pub readonly mall: Mall,
+  pub readonly day: Date,
+  pub readonly loops: List<Loop>,
+  pub readonly unplaced: List<Unplaced>,
+}
+  // Whatever is previewed or copied has passed the audit.
+  claim keeps_rules(@mall, @day, @loops, ids_of(@unplaced))
+
+fn ids_of(unplaced: [Unplaced]) -> Set<Text> { Set.of(unplaced.map(each => each.item.id)) }
+
+// `clips` has the names of the files that can be copied. Fails with an `Unplaced` if a required
+// notice can't be shown, since no loop may go out without it.
+pub fn Plan.new(mall: Mall, day: Date, clips: Set<Text>) -> Plan {
+  claim if succeeds { result.mall == mall and result.day == day }
+
+  var ready = List<Item>(), unplaced = List<Unplaced>()
+  for item in mall.items.filter(each => each.runs_on(day)) {
+    if clips.has(item.clip) {
+      ready.push(item)
+    } else if item.kind is :required_notice {
+      fail Unplaced { item, obstacle: :no_clip }
+    } else {
+      unplaced.push(Unplaced { item, obstacle: :no_clip })
+    }
+  }
+
+  var lineups = admit_notices(mall.screens, ready)
+  unplaced.append(admit_bookings(edit lineups, ready))
+  loops = lineups.map(lineup => finish(lineup))
+  if not keeps_rules(mall, day, loops, ids_of(unplaced)) { panic("a loop failed its audit") }
+  Plan { mall, day, loops, unplaced }
+}
+
+fn finish(lineup: Lineup) -> Loop {
+  claim result.plays.sum(play => play.length) <= lineup.screen.limit
+
+  plays = lineup.plays() else panic("a booking that crowds a screen is never accepted")
+  arranged = arrange(plays) else panic("a screen that isn't crowded has a safe order")
+  Loop { screen: lineup.screen, plays: arranged }
+}
