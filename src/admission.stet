@@ -32,7 +32,9 @@ pub fn admit_bookings(edit lineups: List<Lineup>, items: [Item]) -> List<Unplace
     var refused = List<Unplaced>()
     while not waiting.is_empty() {
       item = waiting.remove(0)
-      admit(edit lineups, item) catch obstacle { refused.push(Unplaced { item, obstacle }) }
+      admit(edit lineups, item, edit waiting) catch obstacle {
+        refused.push(Unplaced { item, obstacle })
+      }
     }
 
     if refused.size == tried { return refused }
@@ -40,19 +42,52 @@ pub fn admit_bookings(edit lineups: List<Lineup>, items: [Item]) -> List<Unplace
   }
 }
 
-// Puts a booking on all of its screens, or fails with an `Obstacle`.
-fn admit(edit lineups: List<Lineup>, booking: Item) {
-  // A refused booking takes no time on any screen.
-  claim if fails { identical(lineups, old lineups) }
+// Puts a booking on all of its screens, or fails with an `Obstacle`. If it needs waiting bookings
+// to keep it from its competitors, those are accepted with it, ahead of their turn.
+fn admit(edit lineups: List<Lineup>, booking: Item, edit waiting: List<Item>) {
+  // A refused booking takes no time on any screen, and costs nobody their place in the queue.
+  claim if fails {
+    identical(lineups, old lineups) and identical(waiting, old waiting)
+  }
 
   if lack_of_time(lineups, booking) is some(obstacle) { fail obstacle }
-  var trial = copy lineups
+  var trial = copy lineups, helpers = Set<Text>()
   promise_everywhere(edit trial, booking)
-  if first_crowding(trial) is some((screen, category)) {
-    fail Obstacle.crowded(screen.name, category)
+  if first_crowding(trial) is some(first) {
+    while first_crowding(trial) is some(crowding) {
+      helper = find_helper(trial, crowding, waiting, helpers)
+        else fail Obstacle.crowded(first.screen.name, first.category)
+      promise_everywhere(edit trial, helper)
+      helpers.add(helper.id)
+    }
   }
 
   lineups = trial
+  waiting.retain(item => not helpers.has(item.id))
+}
+
+// Finds the earliest waiting booking that has time to go between the crowded shops. One that would
+// crowd another screen is a last resort, since it will need helpers of its own.
+fn find_helper(lineups: [Lineup], crowding: Crowding, waiting: [Item], used: Set<Text>) -> Item? {
+  var last_resort: Item? = none
+  for item in waiting {
+    can_help = not used.has(item.id)
+      and item.is_for(crowding.screen)
+      and item.shop()?.category != crowding.category
+      and lack_of_time(lineups, item) is none
+    if not can_help { continue }
+    if not lineups.any(lineup => would_crowd(lineup, item)) { return item }
+    if last_resort is none { last_resort = item }
+  }
+
+  last_resort
+}
+
+fn would_crowd(lineup: Lineup, item: Item) -> Bool {
+  if not item.is_for(lineup.screen) or lineup.crowded_category() is not none { return false }
+  var trial = copy lineup
+  trial.promise(item)
+  trial.crowded_category() is not none
 }
 
 fn lack_of_time(lineups: [Lineup], item: Item) -> Obstacle? {
@@ -67,9 +102,14 @@ fn promise_everywhere(edit lineups: [Lineup], item: Item) {
   }
 }
 
-fn first_crowding(lineups: [Lineup]) -> (Screen, Text)? {
+// A screen on which the shops of one category can't be kept apart.
+type Crowding { screen: Screen, category: Text }
+
+fn first_crowding(lineups: [Lineup]) -> Crowding? {
   for lineup in lineups {
-    if lineup.crowded_category() is some(category) { return (lineup.screen, category) }
+    if lineup.crowded_category() is some(category) {
+      return Crowding { screen: lineup.screen, category }
+    }
   }
 
   none

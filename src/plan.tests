@@ -1,6 +1,9 @@
+import random
 import ./admission { Obstacle }
 import ./mall { Screen }
-import ./samples { booking, ids, january, optional, required, screen }
+import ./samples {
+  Cast, booking, has_rivals_together, has_safe_order, ids, january, optional, required, screen,
+}
 
 fn planned(screens: [Screen], items: [Item], lost_clip: Str = "") -> Plan {
   clips = items.map(item => item.clip).filter(clip => clip != lost_clip)
@@ -72,4 +75,90 @@ test "a later booking can't take the time of the notices that separate earlier o
   )
 
   expect plan.contents() == ["A B O O"]
+}
+
+test "two pairs of competitors are accepted, though neither pair fits without the other" {
+  items = [booking("A", "ramen"), booking("B", "ramen"), booking("C", "tea"), booking("D", "tea")]
+  expect planned([screen(40)], items).contents() == ["A B C D"]
+}
+
+test "a booking keeps its priority over the later ones that separate it" {
+  items =
+    [booking("A", "ramen"), booking("B", "ramen")] + ["C", "D", "E"].map(id => booking(id, none))
+  expect planned([screen(40)], items).contents() == ["A B C D"]
+}
+
+test "a helper that can't be placed elsewhere is passed over" {
+  items: List<Item> = [
+    Item { ..booking("T", "tea"), zones: ["west"] },
+    booking("A", "ramen"),
+    booking("B", "ramen"),
+    Item { ..booking("C", "tea", 2), zones: ["east", "west"] },
+    booking("D", none, 2),
+    booking("E", none),
+  ]
+
+  expect planned([screen(40), screen(40, "west")], items).contents() == ["A B D D", "T"]
+}
+
+// A small mall, in which time and separators are both often short.
+fn random_mall(edit rng: random.Rng) -> Mall {
+  zone_choices: List<List<Text>> = [["east"], ["west"], ["east", "west"], ["east", "west"]]
+  var items = List<Item>()
+  for index in 0..2 + rng.below(7) {
+    model = Cast.all[rng.below(Cast.all.size)].item()
+    items.push(Item {
+      ..model,
+      id: "{model.id}-{index}",
+      kind: if rng.chance(0.15) { :optional_notice } else { model.kind },
+      plays: 1 + rng.below(2),
+      length: 5000 * (2 + rng.below(2)),
+      zones: zone_choices[rng.below(4)],
+      first_day: january(1 + rng.below(16)),
+      last_day: january(14 + rng.below(16)),
+    })
+  }
+
+  Mall { screens: [screen(40 + rng.below(50)), screen(40 + rng.below(50), "west")], items }
+}
+
+// A slow model: whether every screen can show `firm`, with any choice of plays from `spare`.
+fn can_show(screens: [Screen], firm: [Item], spare: [Item]) -> Bool {
+  screens.all(each => can_loop(each, plays_on(each, firm), plays_on(each, spare)))
+}
+
+fn plays_on(on: Screen, items: [Item]) -> List<Item> {
+  items.filter(item => item.zones.has(on.zone)).flat_map(item => List.filled(item.plays, item))
+}
+
+fn can_loop(on: Screen, plays: [Item], spare: [Item]) -> Bool {
+  if plays.sum(play => play.length) > on.limit { return false }
+  has_safe_order(plays)
+    or any i in 0..spare.size { can_loop(on, plays + [spare[i]], spare[i + 1..]) }
+}
+
+fn compare_with_model(mall: Mall) {
+  live = mall.items.filter(item => item.first_day.day <= 15 <= (item.last_day?.day else 31))
+  spare = live.filter(item => item.kind is :optional_notice)
+  firm = live.filter(item => item.kind is not :optional_notice)
+  plan = planned(mall.screens, mall.items) catch _ {
+    expect not can_show(mall.screens, firm.filter(item => item.kind is :required_notice), [])
+    return
+  }
+
+  refused = plan.unplaced.map(each => each.item)
+  accepted = firm.filter(item => not refused.has(item))
+  expect refused.is_empty() == can_show(mall.screens, firm, spare)
+  for item in refused { expect not can_show(mall.screens, accepted + [item], spare) }
+  for made in plan.loops {
+    expect not has_rivals_together(made.plays)
+    shown = made.plays.filter(play => play.kind is not :optional_notice)
+    expect shown.sorted_by(play => play.id)
+      == plays_on(made.screen, accepted).sorted_by(play => play.id)
+  }
+}
+
+test "a booking is only refused if a full search can't add it" (seed: Int) {
+  var rng = random.new(seed)
+  compare_with_model(random_mall(edit rng))
 }
