@@ -1,0 +1,80 @@
+// Reads the rows and cells of a CSV file, as a person types them in a Japanese spreadsheet.
+import csv
+import time { Date }
+import unicode
+import ./mall { Milliseconds, Plays }
+
+pub type Seconds = Decimal(3)
+
+// What's wrong with one row.
+pub data Mistake { message: Text }
+
+pub type Row { cells: Map<Text, Text> }
+
+// Names with the same key are the same name. It ignores case, spaces and the width of characters.
+pub fn key(name: Str) -> Text { unicode.words(unicode.name_key(unicode.nfkc(name))).join("") }
+
+// Passes each row that isn't blank to `add`, and returns a message for each mistake. The file needs
+// all of `columns`, and any others are ignored.
+pub fn read_rows(file: Str, text: Str, columns: [Text], add: fn(Row) fails Mistake) -> List<Text> {
+  var problems = List<Text>()
+  {
+    var reader = csv.named_reader(text, ',')
+    reader.rename_columns(name => key(name))
+    missing = columns.filter(column => not reader.names.has(column))
+    if not missing.is_empty() {
+      return missing.map(column => "{file}: the column {column} is missing")
+    }
+
+    while reader.next() {
+      var cells = Map<Text, Text>()
+      for at, name in reader.names { cells[name] = unicode.trim(reader.row[at]) }
+      if cells.all((_, cell) => cell.is_empty()) { continue }
+      add(Row { cells }) catch e { problems.push("{file} line {reader.line}: {e.message}") }
+    }
+  } catch e {
+    problems.push("{file} line {e.line}: {e.kind.message()}")
+  }
+
+  problems
+}
+
+pub fn Row.is_blank(self, column: Str) -> Bool { @cells[column].is_empty() }
+
+pub fn Row.mistake(self, column: Str, complaint: Str) -> Mistake {
+  Mistake { message: "{column} \"{@cells[column]}\" {complaint}" }
+}
+
+pub fn Row.text(self, column: Str) -> Text {
+  cell = @cells[column]
+  if cell.is_empty() { fail Mistake { message: "{column} is blank" } }
+  if cell.chars.any(c => c.is_unsafe_to_print()) {
+    fail Mistake { message: "{column} has a line break or a control character" }
+  }
+
+  cell
+}
+
+// Full-width digits become ASCII.
+fn Row.figures(self, column: Str) -> Text { unicode.nfkc(@text(column)) }
+
+pub fn Row.plays(self, column: Str) -> Plays {
+  if @figures(column).to_int() is some(count) and count >= 1 { return count }
+  fail @mistake(column, "isn't a whole number of 1 or more")
+}
+
+pub fn Row.seconds(self, column: Str) -> Milliseconds {
+  if Seconds.read(@figures(column)) is some(seconds) and seconds.units >= 1 { return seconds.units }
+  fail @mistake(column, "isn't a number of seconds above 0, with at most 3 decimals")
+}
+
+pub fn Row.date(self, column: Str) -> Date {
+  parse_date(@figures(column)) else fail @mistake(column, "isn't a date such as 2027-01-31")
+}
+
+// A Japanese spreadsheet saves 2027-01-05 as 2027/1/5.
+fn parse_date(text: Str) -> Date? {
+  [year, month, day] = text.split_in(ascii_set("-/")) else return none
+  if year.size != 4 { return none }
+  Date.of(try year.to_int(), try month.to_int(), try day.to_int())
+}

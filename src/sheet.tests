@@ -1,0 +1,45 @@
+import ./samples { january }
+
+fn cell(text: Str) -> Row { Row { cells: Map.of_pairs([("x", text)]) } }
+
+fn counts(text: Str) -> (List<Int>, List<Text>) {
+  var found = List<Int>()
+  problems = read_rows("f.csv", text, ["plays"], row => found.push(row.plays("plays")))
+  (found, problems)
+}
+
+test "names match whatever their case, width or spacing" {
+  expect key("ﾗｰﾒﾝ") == key("ラーメン") and key("Ｄｒｕｇ　Store") == key("drugstore")
+  expect key("ramen") != key("soba")
+}
+
+test "a spreadsheet's mark, padding, blank rows and extra columns are accepted" {
+  expect counts("\u{feff}memo, Plays \r\nhi,　２ \r\n,\r\n\"a\nb\",3\r\n") == ([2, 3], [])
+}
+
+test "every bad row is reported with its line" {
+  expect counts("plays,memo\n0,\n2,\n,x\n\"1\n2\",\n\"4").1 == [
+    "f.csv line 2: plays \"0\" isn't a whole number of 1 or more",
+    "f.csv line 4: plays is blank",
+    "f.csv line 5: plays has a line break or a control character",
+    "f.csv line 7: a quote isn't closed",
+  ]
+}
+
+test "a file without its columns isn't taken for an empty list" {
+  expect counts(each("", "memo\n")).1 == ["f.csv: the column plays is missing"]
+}
+
+test "seconds are exact" {
+  expect cell("15").seconds("x") == 15_000 and cell("１５．０１５").seconds("x") == 15_015
+  expect cell(each("0", "-1", "15.0001", "0:15", "1e400", "99999999999999999"))
+    .seconds("x") fails Mistake { .. }
+}
+
+test "a date has its whole year first" {
+  expect cell(each("2027-01-05", "2027/1/5", "２０２７\u{ff0f}１\u{ff0f}５")).date("x")
+    == january(5)
+  expect cell(each("27/1/5", "1/5/2027", "2027-02-29", "2027-01", "soon")).date("x") fails Mistake {
+    ..,
+  }
+}
