@@ -1,0 +1,87 @@
+import ./samples { january }
+
+// Sound sheets, with any given rows added at their ends.
+fn sheets(screen: Str = "", shop: Str = "", notice: Str = "", booking: Str = "") -> Sheets {
+  Sheets {
+    screens: "screen,zone,seconds\ngate,East,60\nhall,EAST,90.5\nstairs,西,30\n{screen}",
+    shops: "shop,category\nMenya,ラーメン\nTora,ﾗｰﾒﾝ\nKeys,\n{shop}",
+    notices: "id,clip,seconds,plays,zones,from,until,required\nN,exit.png,10,2,all,2027-01-01,,yes\n{notice}",
+    bookings: "id,shop,clip,seconds,plays,zones,from,until\nB,tora,t.mp4,15,3,east; 西,2027/1/5,2027/1/9\n{booking}",
+  }
+}
+
+fn problems(given: Sheets) -> Text {
+  _ = parse(given) catch e { return e.problems.join("\n") }
+  ""
+}
+
+test "each zone, shop and category gets one spelling" {
+  mall = parse(sheets())
+  expect mall.screens[1] == Screen { name: "hall", zone: "East", limit: 90_500 }
+  expect mall.items[1] == Item {
+    id: "B",
+    kind: :booking(Shop { name: "Tora", category: "ラーメン" }),
+    clip: "t.mp4",
+    length: 15_000,
+    plays: 3,
+    zones: ["East", "西"],
+    first_day: january(5),
+    last_day: january(9),
+  }
+}
+
+test "a notice may be for all zones, with no last day, and required or not" {
+  items = parse(sheets(notice: "O,o.png,5,1,east,2027-01-01,,No")).items
+  expect items[0].zones == ["East", "西"] and items[0].last_day is none
+  expect items[0].kind == :required_notice and items[1].kind == :optional_notice
+}
+
+test "mistakes in screens" {
+  (row, message) = each(
+    ("Gate,east,60", `screen "Gate" is used twice`),
+    ("..,east,60", `screen ".." can't be a folder's name`),
+    ("a/b,east,60", `screen "a/b" can't be a folder's name`),
+    ("lift,All,60", `zone "All" is the word for every zone`),
+    ("lift,a;b,60", `zone "a;b" has to be one name`),
+  )
+
+  expect problems(sheets(screen: row)) == "screens.csv line 5: {message}"
+}
+
+test "mistakes in shops" {
+  expect problems(sheets(shop: "TORA,soba\nPan,coffee、bakery")) == """
+    shops.csv line 5: shop "TORA" is used twice
+    shops.csv line 6: category "coffee、bakery" has to be one name
+    """
+}
+
+test "a notice has to say whether it's required" {
+  expect problems(sheets(notice: "O,o.png,5,1,all,2027-01-01,,maybe"))
+    == `notices.csv line 3: required "maybe" isn't yes or no`
+}
+
+test "mistakes in bookings" {
+  (row, message) = each(
+    ("n,Keys,k.mp4,5,1,all,2027/1/1,2027/1/2", `id "n" is used twice`),
+    ("C,Kees,k.mp4,5,1,all,2027/1/1,2027/1/2", `shop "Kees" isn't in shops.csv`),
+    ("C,Keys,../k.mp4,5,1,all,2027/1/1,2027/1/2", `clip "../k.mp4" isn't a plain file name`),
+    ("C,Keys,k.mp4,5,1,east;north,2027/1/1,2027/1/2", `no screen is in the zone "north"`),
+    ("C,Keys,k.mp4,5,1,all,2027/1/3,2027/1/2", `until "2027/1/2" is before from`),
+    ("C,Keys,k.mp4,5,1,all,2027/1/1,", "until is blank, and a booking has to end"),
+    ("C,Tora,t.mp4,5,1,all,2027/1/9,2027/1/20", `seconds "5" isn't what B gives for the same clip`),
+  )
+
+  expect problems(sheets(booking: row)) == "bookings.csv line 3: {message}"
+}
+
+test "a clip may have a new length once its old booking is over" {
+  expect problems(sheets(booking: "C,Tora,t.mp4,5,1,all,2027/1/10,2027/1/20")) == ""
+}
+
+test "a damaged sheet is read or refused, without a panic" (position: u16, new_byte: Ascii?) {
+  var damaged = copy sheets().bookings.bytes
+  index = Int(position) % damaged.size
+  if new_byte is some(byte) { damaged[index] = byte } else { damaged.truncate(index) }
+  found = problems(Sheets { ..sheets(), bookings: damaged.utf8_lossy() })
+  expect found.lines().all(line => line.starts_with("bookings.csv"))
+}
