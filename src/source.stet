@@ -1,0 +1,33 @@
+// Reads the manager's folder.
+import io
+import ./input { Invalid, Sheets }
+import ./mall { Item, Mall }
+
+pub fn read_mall(folder: Path) -> Mall {
+  input.parse(Sheets {
+    screens: read_sheet(folder, "screens.csv"),
+    shops: read_sheet(folder, "shops.csv"),
+    notices: read_sheet(folder, "notices.csv"),
+    bookings: read_sheet(folder, "bookings.csv"),
+  })
+}
+
+// Japanese Excel's plain CSV is Shift JIS.
+fn read_sheet(folder: Path, name: Str) -> Text {
+  io.read_text("{folder}/{name}") catch io.Error { reason: :not_utf8, .. } {
+    fail Invalid { problems: ["{name} isn't in UTF-8. Save it as \"CSV UTF-8\""] }
+  }
+}
+
+pub fn clip_path(folder: Path, clip: Str) -> Path { "{folder}/clips/{clip}" }
+
+// Returns the items' clips that are there to be copied. An empty file is a failed upload.
+pub fn usable_clips(folder: Path, items: [Item]) -> Set<Text> {
+  var clips = Set<Text>()
+  for item in items {
+    found = io.stat(clip_path(folder, item.clip)) else continue
+    if found.kind is :file and found.size > 0 { clips.add(item.clip) }
+  }
+
+  clips
+}
