@@ -1,12 +1,16 @@
 // signloop preview MALL [--date DAY]
+// signloop prepare MALL OUT [--date DAY]
 import cli
 import io
 import time { Date }
 import ./admission { Unplaced }
+import ./folders
 import ./input { Invalid }
 import ./plan { Plan }
 import ./report
 import ./source
+
+claim never uses files except [files.read, folders.replace_all]
 
 // Arranges notices and advertisements for screens that play a folder in filename order. MALL is a
 // folder with screens.csv, shops.csv, notices.csv, bookings.csv and clips/.
@@ -14,6 +18,7 @@ data Options { command: Command }
 
 type Command =
   | preview(mall: cli.File, When)  // show each screen's loop, and what couldn't be placed
+  | prepare(mall: cli.File, out: cli.File, When)  // also replace the folders in OUT/screens
 
 data When {
   date: Date?,  // the day on which the loops will play, if it isn't today in Tokyo
@@ -26,6 +31,7 @@ table Exit      | code: u8 {
   all_placed    | 0
   some_unplaced | 1
   bad_input     | 2
+  write_failed  | 3
 }
 
 // Japan has no daylight saving time.
@@ -47,9 +53,28 @@ fn preview(folder: Path, day: Date) -> Exit {
   show(make_plan(folder, day))
 }
 
+// It prints last, so that a closed pipe can't stop the folders from being replaced.
+fn prepare(folder: Path, out: Path, day: Date, today: Date) -> Exit {
+  claim before folders.replace_all(made, _, _) { made.day >= today }
+
+  if day < today {
+    fail Invalid { problems: ["{day} is over in Tokyo, so its clips may have expired"] }
+  }
+
+  plan = make_plan(folder, day)
+  folders.replace_all(plan, folder, out) catch io.Error(e) {
+    return complain(:write_failed, ["couldn't finish replacing the folders: {e.unquoted()}"])
+  }
+
+  exit = show(plan)
+  Console.print("Prepared the folders for {plan.loops.size.with_noun("screen", "screens")}.")
+  exit
+}
+
 fn run(command: Command, today: Date) -> Exit {
   match command {
     :preview(mall, when) => preview(mall.path(), when.date else today)
+    :prepare(mall, out, when) => prepare(mall.path(), out.path(), when.date else today, today)
   }
 }
 

@@ -1,6 +1,7 @@
 // These tests run the real main on a simulated machine.
 import server/scenarios {
-  CommandResult, move_clock, read_file, remove_file, run_command, write_file,
+  CommandResult, check_concurrent, main_host, move_clock, read_file, remove_file, run_command,
+  write_file,
 }
 
 const screens = "screen,zone,seconds\ngate,east,60\nhall,west,30\n"
@@ -123,4 +124,111 @@ test "input that can't be used is refused" with scenarios {
       == refusal(`shops.csv isn't in UTF-8. Save it as "CSV UTF-8"`)
     expect run_command("preview nowhere") == refusal("nowhere/screens.csv: no such file or folder")
   })
+}
+
+// Every file below a folder, as "path=contents".
+fn files_in(folder: Str) -> List<Text> {
+  paths = main_host().edit_disk(disk => disk.files.keys()).sorted()
+  paths.filter_map(path => "{try path.strip_prefix("{folder}/")}={try read_file(path)}")
+}
+
+const loops_on_15th: List<Text> = [
+  "gate/001_exit.png=exit",
+  "gate/002_menya.mp4=menya",
+  "gate/003_exit.png=exit",
+  "gate/004_tora.mp4=tora",
+  "hall/001_exit.png=exit",
+  "hall/002_exit.png=exit",
+  "hall/003_tora.mp4=tora",
+]
+
+const loops_in_february: List<Text> = [
+  "gate/001_exit.png=exit",
+  "gate/002_exit.png=exit",
+  "hall/001_exit.png=exit",
+  "hall/002_exit.png=exit",
+]
+
+const prepare_february = "prepare mall out --date 2027-02-01"
+
+test "prepare makes the copies that the preview showed" with scenarios {
+  with_mall(() => {
+    previewed = run_command("preview mall").stdout
+    expect run_command("prepare mall out")
+      == CommandResult { stdout: "{previewed}Prepared the folders for 2 screens.\n" }
+    expect files_in("out/screens") == loops_on_15th
+  })
+}
+
+test "expired clips, stray files and former screens don't remain" with scenarios {
+  can_swap = each(true, false)
+  with_mall(() => {
+    main_host().edit_disk(disk => { disk.supports_swaps = can_swap })
+    expect run_command("prepare mall out").exit_code == 0
+    write_file("out/screens/gate/stray.mp4", "stray")
+    write_file("out/screens/former/001_menya.mp4", "menya")
+    expect run_command(prepare_february).exit_code == 0
+    expect files_in("out") == loops_in_february.map(file => "screens/{file}")
+  })
+}
+
+test "a booking that can't be placed doesn't hold up the others" with scenarios {
+  with_mall(() => {
+    remove_file("mall/clips/menya.mp4")
+    expect run_command("prepare mall out").exit_code == 1
+    expect files_in("out").size == 6
+  })
+}
+
+test "a day that's over can't be prepared" with scenarios {
+  with_mall(() => {
+    expect run_command("prepare mall out --date 2027-01-14")
+      == refusal("2027-01-14 is over in Tokyo, so its clips may have expired")
+    expect files_in("out").is_empty()
+  })
+}
+
+test "a folder with the manager's own files is refused" with scenarios {
+  with_mall(() => {
+    write_file("papers/screens/map.pdf", "map")
+    expect run_command("prepare mall papers")
+      == refusal("OUT has files that signloop didn't make. Name a new or empty folder")
+    expect files_in("papers") == ["screens/map.pdf=map"]
+    expect run_command("prepare mall mall") == refusal("the mall's folder can't be inside OUT")
+  })
+}
+
+test "a full disk leaves the old loops, and no draft" with scenarios {
+  with_mall(() => {
+    expect run_command("prepare mall out").exit_code == 0
+    main_host().edit_disk(disk => { disk.free_bytes = 10 })
+    result = run_command(prepare_february)
+    expect result.exit_code == 3 and result.stdout == ""
+    expect files_in("out") == loops_on_15th.map(file => "screens/{file}")
+  })
+}
+
+test "whatever fails, the loops are all old or all new, and another run finishes" with scenarios {
+  (is_first_run, can_swap) = each((true, true), (false, true), (false, false))
+  with_mall(() => {
+    main_host().edit_disk(disk => { disk.supports_swaps = can_swap })
+    originals = files_in("mall")
+    if not is_first_run { expect run_command("prepare mall out").exit_code == 0 }
+    var exit_code = -1
+    simulate(() => { exit_code = run_command(prepare_february).exit_code })
+
+    left = files_in("out/screens")
+    if left != loops_in_february {
+      expect exit_code != 0
+      expect left == loops_on_15th or (left.is_empty() and (is_first_run or not can_swap))
+    }
+
+    expect run_command(prepare_february).exit_code == 0
+    expect files_in("out") == loops_in_february.map(file => "screens/{file}")
+    expect files_in("mall") == originals
+  })
+}
+
+test "two runs at once act as if one ran after the other" with scenarios {
+  with_mall(() => check_concurrent("prepare mall out", prepare_february))
 }
