@@ -18,6 +18,36 @@ expect_text() {
   grep -qF -- "$2" "$1" || { echo "expected '$2' in $1, but got: $(cat "$1")"; exit 1; }
 }
 
+mkdir -p mall/clips
+printf 'screen,zone,seconds\n改札,east,60\n' > mall/screens.csv
+printf 'shop,category\nTake,ramen\nTora,ramen\n' > mall/shops.csv
+cat > mall/notices.csv <<END
+id,clip,seconds,plays,zones,from,until,required
+N1,非常口.png,10,2,all,2027-01-01,,yes
+END
+cat > mall/bookings.csv <<END
+id,shop,clip,seconds,plays,zones,from,until
+B1,Take,take.mp4,15,1,east,2027-01-01,2999-01-31
+B2,Tora,tora.mp4,15,1,east,2027-01-01,2999-02-28
+B3,Tora,tora.mp4,15,1,east,2027-01-01,2999-01-31
+END
+for clip in 非常口.png take.mp4 tora.mp4; do head -c 300000 /dev/urandom > "mall/clips/$clip"; done
+
+expect_folder() {
+  actual=$(cd cards/screens/改札 && echo *)
+  [ "$actual" = "$1" ] || { echo "expected $1, but got $actual"; exit 1; }
+  for copy in $actual; do cmp "cards/screens/改札/$copy" "mall/clips/${copy#*_}"; done
+}
+
+expect_exit 1 "$PROGRAM" preview mall --date 2999-01-31
+expect_text out 'B3, Tora (ramen): needs 1 x 15 s, but 改札 has 10 s left'
+
+expect_exit 1 "$PROGRAM" prepare mall cards --date 2999-01-31
+expect_folder '001_非常口.png 002_take.mp4 003_非常口.png 004_tora.mp4'
+
+expect_exit 0 "$PROGRAM" prepare mall/ cards/ --date 2999-02-01
+expect_folder '001_非常口.png 002_非常口.png 003_tora.mp4'
+
 expect_exit 2 "$PROGRAM" preview missing
 expect_text err 'no such file or folder'
 
