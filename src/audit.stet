@@ -14,6 +14,7 @@ pub fn keeps_rules(mall: Mall, day: Date, loops: [Loop], left_out: Set<Text>) ->
     and loops.all(made => made.length() <= made.screen.limit)
     and loops.all(made => made.separates_competitors())
     and loops.all(made => made.plays.all(play => is_due(play, made.screen, day, left_out)))
+    and loops.all(made => made.plays.all(play => mall.items.has(play)))
     and loops.all(made => made.keeps_promises(mall.items, day, left_out))
     and mall.items.all(item => item.kind is not :required_notice or not left_out.has(item.id))
 }

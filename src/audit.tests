@@ -46,3 +46,8 @@ test "what's left out can't play, and a required notice can't be left out" {
 test "every screen has a loop" {
   expect not keeps_rules(Mall { screens: [screen(60)], items: [] }, january(15), [], Set())
 }
+
+test "nothing plays that the manager didn't list" {
+  loops = [Loop { screen: screen(60), plays: [booking("A", none)] }]
+  expect not keeps_rules(Mall { screens: [screen(60)], items: [] }, january(15), loops, Set())
+}

@@ -41,6 +41,7 @@ pub fn Plan.new(mall: Mall, day: Date, clips: Set<Text>) -> Plan {
 }
 
 fn finish(lineup: Lineup) -> Loop {
+  claim result.screen == lineup.screen
   claim result.plays.sum(play => play.length) <= lineup.screen.limit
 
   plays = lineup.plays() else panic("a booking that crowds a screen is never accepted")
