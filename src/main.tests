@@ -84,7 +84,7 @@ test "the preview says why each booking wasn't placed" with scenarios {
     expect result.stdout.contains("""
       Not placed:
         B3, 本屋: clips/empty.mp4 is missing or empty
-        B4, Menya (ramen): needs 1 x 15 s, but hall has 12.5 s left
+        B4, Menya (ramen): needs 1 x 15 s, but hall has 12.5 s unbooked
         B5, Ryu (ramen): gate would have too few other clips to keep the ramen shops apart
 
       Placed 2 of 5 bookings

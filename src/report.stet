@@ -22,7 +22,7 @@ pub fn explain(unplaced: Unplaced) -> Text {
   reason: Text = match unplaced.obstacle {
     :no_clip => "clips/{item.clip} is missing or empty"
     :no_time(screen, free) =>
-      "needs {item.plays} x {seconds(item.length)}, but {screen} has {seconds(free)} left"
+      "needs {item.plays} x {seconds(item.length)}, but {screen} has {seconds(free)} unbooked"
     :crowded(screen, category) =>
       "{screen} would have too few other clips to keep the {category} shops apart"
   }

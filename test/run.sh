@@ -40,7 +40,7 @@ expect_folder() {
 }
 
 expect_exit 1 "$PROGRAM" preview mall --date 2999-01-31
-expect_text out 'B3, Tora (ramen): needs 1 x 15 s, but 改札 has 10 s left'
+expect_text out 'B3, Tora (ramen): needs 1 x 15 s, but 改札 has 10 s unbooked'
 
 expect_exit 1 "$PROGRAM" prepare mall cards --date 2999-01-31
 expect_folder '001_非常口.png 002_take.mp4 003_非常口.png 004_tora.mp4'
