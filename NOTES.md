@@ -21,3 +21,19 @@
 5. A prepared folder holds no clip that has expired, hasn't started or belongs to another zone.
 6. No booking is turned away that could be added to the loops as they stand.
 7. No folder is left half replaced, and the manager's own files are never changed.
+
+## Other rules that a user would notice
+- If a booking needs later ones to separate it from its competitors, the earliest that fit are
+  accepted with it, ahead of their turn. Not every combination of them is tried.
+- Optional notices can separate competitors. A later booking can't take their time, unless it does
+  that job in their place.
+- A booking or an optional notice whose clip is missing or empty isn't placed. A required notice
+  like that stops the run, as does one that doesn't fit.
+- A mistake in any row stops the run, even in an expired one. So does a clip that can't be read, or
+  that's a link out of the mall's folder.
+- Names and ids match whatever their case, spaces or character width. A clip's name has to be exact.
+  Ids are unique across notices and bookings. Extra columns and blank rows are ignored.
+- Seconds have at most three decimals. Rows that share a clip on some day have to agree on them.
+- A screen's or a clip's name can't have a character that FAT forbids, or end in a dot.
+- A screen with nothing to play gets an empty folder. One that leaves screens.csv loses its folder.
+- `prepare` refuses a past day. For a future day, it still replaces the folders at once.
