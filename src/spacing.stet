@@ -65,8 +65,14 @@ fn even_out(edit order: [Slot]) {
 
     change.apply(edit order)
     tolerance = first_tolerance * (F64(remaining) / F64(trials)).powi(4)
-    tried = if has_clash(order) { F64.infinity() } else { unevenness(order) }
-    if tried <= score + tolerance { score = tried } else { change.opposite().apply(edit order) }
+
+    // A clash gets no score at all, since even infinity may be no worse than the present one.
+    tried: F64? = if has_clash(order) { none } else { unevenness(order) }
+    if tried is some(new_score) and new_score <= score + tolerance {
+      score = new_score
+    } else {
+      change.opposite().apply(edit order)
+    }
   }
 }
 

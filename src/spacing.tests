@@ -89,3 +89,14 @@ test "spacing never brings competitors together" (cast: List<Cast>) {
     none => expect not has_safe_order(plays)
   }
 }
+
+// After the long clip, the short gaps round to nothing, and the loop's score is infinite.
+test "competitors stay apart in a loop that's too lopsided to score" {
+  rivals = "A B C D E F G H".words().map(id => Item { ..booking(id, "ramen"), length: 1 })
+  plays = arranged(
+    [Item { ..required("N", 8), length: 1 }, booking("K", none, seconds: 1_000_000_000_000_000)]
+      + rivals
+  )
+
+  expect not has_rivals_together(plays)
+}
