@@ -180,6 +180,17 @@ test "a booking that can't be placed doesn't hold up the others" with scenarios 
   })
 }
 
+test "a folder in a clip's place counts as a missing clip" with scenarios {
+  with_mall(() => {
+    remove_file("mall/clips/menya.mp4")
+    write_file("mall/clips/menya.mp4/part1.mp4", "menya")
+    result = run_command("prepare mall out")
+    expect result.exit_code == 1
+    expect result.stdout.contains("B1, Menya (ramen): clips/menya.mp4 is missing or empty")
+    expect files_in("out").size == 6
+  })
+}
+
 test "a day that's over can't be prepared" with scenarios {
   with_mall(() => {
     expect run_command("prepare mall out --date 2027-01-14")
@@ -195,6 +206,41 @@ test "a folder with the manager's own files is refused" with scenarios {
       == refusal("OUT has files that signloop didn't make. Name a new or empty folder")
     expect files_in("papers") == ["screens/map.pdf=map"]
     expect run_command("prepare mall mall") == refusal("the mall's folder can't be inside OUT")
+  })
+}
+
+// OUT is from an earlier run, so only the mall's position can be the reason.
+test "a mall's folder anywhere below OUT is refused, and left alone" with scenarios {
+  place = each("out/mall", "out/screens", "out/screens/gate/mall", "out/.signloop/new")
+  with_mall(() => {
+    expect run_command("prepare mall out").exit_code == 0
+    for file in files_in("mall") {
+      (path, some(contents)) = file.cut('=') else panic("each file has its contents")
+      write_file("{place}/{path}", contents)
+    }
+
+    before = files_in("out")
+    expect run_command("prepare {place} out") == refusal("the mall's folder can't be inside OUT")
+    expect files_in("out") == before
+  })
+}
+
+test "OUT may be below the mall's folder, or have a name that the mall's begins with"
+    with scenarios {
+  out = each("mall/cards", "mal")
+  with_mall(() => {
+    expect run_command("prepare mall {out}").exit_code == 0
+    expect files_in("{out}/screens") == loops_on_15th
+  })
+}
+
+test "a run that stops on bad input leaves the old loops" with scenarios {
+  broken = each("mall/bookings.csv", "mall/clips/exit.png")
+  with_mall(() => {
+    expect run_command("prepare mall out").exit_code == 0
+    write_file(broken, "")
+    expect run_command(prepare_february).exit_code == 2
+    expect files_in("out/screens") == loops_on_15th
   })
 }
 
@@ -230,5 +276,6 @@ test "whatever fails, the loops are all old or all new, and another run finishes
 }
 
 test "two runs at once act as if one ran after the other" with scenarios {
+  set_time_limit(120s)
   with_mall(() => check_concurrent("prepare mall out", prepare_february))
 }

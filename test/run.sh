@@ -48,6 +48,36 @@ expect_folder '001_非常口.png 002_take.mp4 003_非常口.png 004_tora.mp4'
 expect_exit 0 "$PROGRAM" prepare mall/ cards/ --date 2999-02-01
 expect_folder '001_非常口.png 002_非常口.png 003_tora.mp4'
 
+# A link among the old loops is removed, and not followed.
+mkdir papers
+echo map > papers/map.pdf
+ln -s ../../papers cards/screens/papers
+expect_exit 0 "$PROGRAM" prepare mall cards --date 2999-02-01
+[ ! -L cards/screens/papers ]
+expect_text papers/map.pdf map
+
+# A link doesn't hide that the mall is inside OUT.
+cp -R mall cards/screens/mall
+ln -s cards/screens/mall shortcut
+expect_exit 2 "$PROGRAM" prepare shortcut cards --date 2999-02-01
+expect_text err "can't be inside OUT"
+diff -r mall cards/screens/mall
+
+# Only a plain file is a clip. A real folder has a size, so it can't pass for an empty file.
+for make in mkdir mkfifo; do
+  rm -r mall/clips/tora.mp4
+  $make mall/clips/tora.mp4
+  expect_exit 1 "$PROGRAM" prepare mall cards --date 2999-02-01
+  expect_text out 'clips/tora.mp4 is missing or empty'
+  expect_folder '001_非常口.png 002_非常口.png'
+done
+
+# A link out of the mall's folder can't put some other file on a screen.
+rm mall/clips/tora.mp4
+ln -s ../../papers/map.pdf mall/clips/tora.mp4
+expect_exit 2 "$PROGRAM" prepare mall cards --date 2999-02-01
+expect_folder '001_非常口.png 002_非常口.png'
+
 expect_exit 2 "$PROGRAM" preview missing
 expect_text err 'no such file or folder'
 
