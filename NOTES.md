@@ -24,9 +24,12 @@
 
 ## Other rules that a user would notice
 - If a booking needs later ones to separate it from its competitors, the earliest that fit are
-  accepted with it, ahead of their turn. Not every combination of them is tried.
+  accepted with it, ahead of their turn. One that would need separators of its own is a last resort.
+  Not every combination of them is tried.
 - Optional notices can separate competitors. A later booking can't take their time, unless it does
   that job in their place.
+- The shortest optional notices do any separating. Then each turn at the spare time goes to the one
+  with the fewest plays that still fits. A tie goes to the shorter, and then to the earlier row.
 - A booking or an optional notice whose clip is missing or empty isn't placed. A required notice
   like that stops the run, as does one that doesn't fit.
 - A mistake in any row stops the run, even in an expired one. So does a clip that can't be read, or

@@ -1,8 +1,9 @@
 import random
 import ./admission { Obstacle }
 import ./mall { Screen }
+import ./model { can_show }
 import ./samples {
-  Cast, booking, has_rivals_together, has_safe_order, ids, january, optional, required, screen,
+  booking, has_rivals_together, ids, january, optional, random_mall, required, screen,
 }
 
 fn planned(screens: [Screen], items: [Item], lost_clip: Str = "") -> Plan {
@@ -101,64 +102,106 @@ test "a helper that can't be placed elsewhere is passed over" {
   expect planned([screen(40), screen(40, "west")], items).contents() == ["A B D D", "T"]
 }
 
-// A small mall, in which time and separators are both often short.
-fn random_mall(edit rng: random.Rng) -> Mall {
-  zone_choices: List<List<Text>> = [["east"], ["west"], ["east", "west"], ["east", "west"]]
-  var items = List<Item>()
-  for index in 0..2 + rng.below(7) {
-    model = Cast.all[rng.below(Cast.all.size)].item()
-    items.push(Item {
-      ..model,
-      id: "{model.id}-{index}",
-      kind: if rng.chance(0.15) { :optional_notice } else { model.kind },
-      plays: 1 + rng.below(2),
-      length: 5000 * (2 + rng.below(2)),
-      zones: zone_choices[rng.below(4)],
-      first_day: january(1 + rng.below(16)),
-      last_day: january(14 + rng.below(16)),
-    })
-  }
+test "if every helper needs help of its own, the earliest is taken" {
+  items: List<Item> = [
+    Item { ..booking("T", "tea"), zones: ["west"] },
+    booking("A", "ramen"),
+    booking("B", "ramen"),
+    Item { ..booking("C", "tea", 2), zones: ["east", "west"] },
+    Item { ..booking("D", "tea", 2), zones: ["east", "west"] },
+    Item { ..booking("K", none, 2), zones: ["west"] },
+  ]
 
-  Mall { screens: [screen(40 + rng.below(50)), screen(40 + rng.below(50), "west")], items }
+  expect planned([screen(40), screen(50, "west")], items).contents() == ["A B C C", "C C K K T"]
 }
 
-// A slow model: whether every screen can show `firm`, with any choice of plays from `spare`.
-fn can_show(screens: [Screen], firm: [Item], spare: [Item]) -> Bool {
-  screens.all(each => can_loop(each, plays_on(each, firm), plays_on(each, spare)))
+// B and C both try X as their helper, in vain. Y then gets in by itself, and leaves room for one.
+test "bookings that get a second try keep their order" {
+  items: List<Item> = [
+    Item { ..booking("T", "tea"), zones: ["west"] },
+    Item { ..booking("U", "coffee"), zones: ["north"] },
+    booking("A", "ramen"),
+    booking("B", "ramen"),
+    booking("C", "ramen"),
+    Item { ..booking("X", "tea", 2), zones: ["east", "west"] },
+    Item { ..booking("Y", "coffee", 2), zones: ["east", "north"] },
+    Item { ..booking("K", none, 2), zones: ["north"] },
+  ]
+
+  expect planned([screen(40), screen(40, "west"), screen(50, "north")], items).contents()
+    == ["A B Y Y", "T", "K K U Y Y"]
 }
 
-fn plays_on(on: Screen, items: [Item]) -> List<Item> {
-  items.filter(item => item.zones.has(on.zone)).flat_map(item => List.filled(item.plays, item))
-}
-
-fn can_loop(on: Screen, plays: [Item], spare: [Item]) -> Bool {
-  if plays.sum(play => play.length) > on.limit { return false }
-  has_safe_order(plays)
-    or any i in 0..spare.size { can_loop(on, plays + [spare[i]], spare[i + 1..]) }
-}
-
-fn compare_with_model(mall: Mall) {
-  live = mall.items.filter(item => item.first_day.day <= 15 <= (item.last_day?.day else 31))
-  spare = live.filter(item => item.kind is :optional_notice)
-  firm = live.filter(item => item.kind is not :optional_notice)
-  plan = planned(mall.screens, mall.items) catch _ {
-    expect not can_show(mall.screens, firm.filter(item => item.kind is :required_notice), [])
+fn compare_with_model(mall: Mall, lost_clip: Str) {
+  live = mall.items.filter(item => model.is_live(item))
+  ready = live.filter(item => item.clip != lost_clip)
+  spare = ready.filter(item => item.kind is :optional_notice)
+  firm = ready.filter(item => item.kind is not :optional_notice)
+  notices = live.filter(item => item.kind is :required_notice)
+  plan = planned(mall.screens, mall.items, lost_clip) catch refusal {
+    at = notices.find(refusal.item) else panic("only a required notice stops the run")
+    expect is_true(refusal, mall.screens, notices[..at], [], lost_clip)
     return
   }
 
-  refused = plan.unplaced.map(each => each.item)
-  accepted = firm.filter(item => not refused.has(item))
-  expect refused.is_empty() == can_show(mall.screens, firm, spare)
-  for item in refused { expect not can_show(mall.screens, accepted + [item], spare) }
-  for made in plan.loops {
-    expect not has_rivals_together(made.plays)
-    shown = made.plays.filter(play => play.kind is not :optional_notice)
-    expect shown.sorted_by(play => play.id)
-      == plays_on(made.screen, accepted).sorted_by(play => play.id)
+  expect notices.all(item => item.clip != lost_clip)
+  left_out = plan.unplaced.map(each => each.item)
+  accepted = firm.filter(item => not left_out.has(item))
+  expect ids(left_out.sorted_by(item => item.id)) == ids(
+    live.filter(item => not accepted.has(item) and not spare.has(item)).sorted_by(item => item.id)
+  )
+  for refusal in plan.unplaced {
+    expect is_true(refusal, mall.screens, accepted, spare, lost_clip)
+  }
+
+  expect_no_needless_refusal(mall.screens, firm, accepted, spare)
+  expect plan.contents() == model.contents(mall.screens, ready)
+  expect plan.loops.all(made => not has_rivals_together(made.plays))
+}
+
+// Whether the reason that the manager is given is true, once `accepted` has been placed.
+fn is_true(
+  refusal: Unplaced,
+  screens: [Screen],
+  accepted: [Item],
+  spare: [Item],
+  lost_clip: Str,
+) -> Bool {
+  item = refusal.item
+  booked = accepted + [item]
+  own = screens.filter(on => item.zones.has(on.zone))
+  match refusal.obstacle {
+    :no_clip => item.clip == lost_clip
+    :no_time(name, free) => own.any(on => {
+      on.name == name and free == model.time_left(on, accepted) and model.time_left(on, booked) < 0
+    })
+    :crowded(name, category) => own.all(on => model.time_left(on, booked) >= 0)
+      and own.any(on => on.name == name and model.is_crowded(on, category, booked, spare))
   }
 }
 
-test "a booking is only refused if a full search can't add it" (seed: Int) {
+// These hold however the bookings are chosen, so they don't rest on the model's way of choosing.
+fn expect_no_needless_refusal(screens: [Screen], firm: [Item], accepted: [Item], spare: [Item]) {
+  expect (accepted == firm) == can_show(screens, firm, spare)
+  var earlier = firm.filter(item => item.kind is :required_notice), has_needed_help = false
+  for item in firm.filter(each => each.kind is :booking(_)) {
+    fits_in_turn = can_show(screens, earlier + [item], spare)
+    if accepted.has(item) {
+      earlier.push(item)
+      if not fits_in_turn { has_needed_help = true }
+    } else {
+      expect not can_show(screens, accepted + [item], spare)
+
+      // It can only lose its place to a later booking that separates an earlier one.
+      expect has_needed_help or not fits_in_turn
+    }
+  }
+}
+
+test "plans agree with a full search, and give true reasons" (seed: Int) {
   var rng = random.new(seed)
-  compare_with_model(random_mall(edit rng))
+  for _ in 0..40 {
+    mall = random_mall(edit rng)
+    compare_with_model(mall, mall.items.get(rng.below(30))?.clip else "")
+  }
 }

@@ -1,6 +1,7 @@
 // Short ways for tests to build a mall. Lengths are in seconds, and everything runs all January.
+import random
 import time { Date }
-import ./mall { Item, Kind, Screen, Shop }
+import ./mall { Item, Kind, Mall, Screen, Shop }
 
 pub fn january(day: Int) -> Date { Date.of(2027, 1, day) else panic("January has no such day") }
 
@@ -49,6 +50,36 @@ pub table Cast  | id: Str | category: Str {
 pub fn Cast.item(self) -> Item {
   if self is :notice { return required(@id) }
   booking(@id, if @category.is_empty() { none } else { @category })
+}
+
+// A small mall, in which time and separators are both often short. Each zone has one or two
+// screens, and each item has its own clip.
+pub fn random_mall(edit rng: random.Rng) -> Mall {
+  zone_choices: List<List<Text>> = [["east"], ["west"], ["east", "west"], ["east", "west"]]
+  var items = List<Item>(), screens = List<Screen>()
+  for index in 0..2 + rng.below(9) {
+    member = Cast.all[rng.below(Cast.all.size)].item()
+    is_optional = rng.chance(0.2)
+    items.push(Item {
+      id: "{member.id}-{index}",
+      kind: if is_optional { :optional_notice } else { member.kind },
+      clip: "{member.id}-{index}.mp4",
+      plays: 1 + rng.below(if is_optional { 3 } else { 2 }),
+      length: 5000 * (2 + rng.below(2)),
+      zones: zone_choices[rng.below(4)],
+      first_day: january(1 + rng.below(16)),
+      last_day: january(14 + rng.below(16)),
+    })
+  }
+
+  for zone in ["east", "west"] {
+    for index in 0..1 + rng.below(2) {
+      screens.push(Screen { ..screen(40 + rng.below(50), zone), name: "{zone}-{index}" })
+    }
+  }
+
+  rng.shuffle(edit screens)
+  Mall { screens, items }
 }
 
 pub fn ids(plays: [Item]) -> Text { plays.map(play => play.id).join(" ") }
