@@ -1,8 +1,12 @@
 // These tests run the real main on a simulated machine.
+import random
 import server/scenarios {
   CommandResult, check_concurrent, main_host, move_clock, read_file, remove_file, run_command,
   write_file,
 }
+import ./mall { Item, Mall }
+import ./model
+import ./samples { has_rivals_together, ids, random_mall }
 
 const screens = "screen,zone,seconds\ngate,east,60\nhall,west,30\n"
 const shops = "shop,category\nMenya,ramen\nTora,ramen\n本屋,\n"
@@ -157,6 +161,101 @@ test "prepare makes the copies that the preview showed" with scenarios {
     expect run_command("prepare mall out")
       == CommandResult { stdout: "{previewed}Prepared the folders for 2 screens.\n" }
     expect files_in("out/screens") == loops_on_15th
+  })
+}
+
+// Replaces the sheets. Each clip holds its item's id, so a copy shows whose it is.
+fn write_mall(mall: Mall) {
+  var screen_rows = "screen,zone,seconds\n", shop_rows = Set<Text>()
+  var notice_rows = "required,id,clip,seconds,plays,zones,from,until\n"
+  var booking_rows = "shop,id,clip,seconds,plays,zones,from,until\n"
+  for on in mall.screens { screen_rows += "{on.name},{on.zone},{on.limit / 1000}\n" }
+  for item in mall.items {
+    write_file("mall/clips/{item.clip}", item.id)
+    cells = "{item.id},{item.clip},{item.length / 1000},{item.plays},{item.zones.join(";")},"
+      + "{item.first_day},{item.last_day else item.first_day}\n"
+    match item.kind {
+      :required_notice => notice_rows += "yes,{cells}"
+      :optional_notice => notice_rows += "no,{cells}"
+      :booking(shop) => {
+        shop_rows.add("{shop.name},{shop.category else ""}\n")
+        booking_rows += "{shop.name},{cells}"
+      }
+    }
+  }
+
+  write_file("mall/screens.csv", screen_rows)
+  write_file("mall/shops.csv", "shop,category\n" + shop_rows.keys().join(""))
+  write_file("mall/notices.csv", notice_rows)
+  write_file("mall/bookings.csv", booking_rows)
+}
+
+// The files that a preview lists, as `files_in` would show them after `write_mall`.
+fn listed_files(previewed: Str) -> List<Text> {
+  var files = List<Text>(), folder = ""
+  for line in previewed.lines() {
+    match line.words().list() {
+      [name, "(zone", ..] => folder = name
+      [file, _, "s", id, ..] => files.push("{folder}/{file}={id}")
+      else => {}
+    }
+  }
+
+  files
+}
+
+// What a player would show, going by the order of the names and the contents of the files.
+fn played_from(folder: Str, items: [Item]) -> List<Item> {
+  files_in(folder).map(file => {
+    copy items.first_where(item => file.ends_with("={item.id}")) else panic("{file} is no clip")
+  })
+}
+
+fn prepare_and_compare(mall: Mall) {
+  write_mall(mall)
+  before = files_in("out/screens")
+  previewed = run_command("preview mall")
+  result = run_command("prepare mall out")
+  expect result.exit_code == previewed.exit_code and result.stdout.starts_with(previewed.stdout)
+
+  live = mall.items.filter(item => model.is_live(item))
+  if not model.can_show(mall.screens, live.filter(item => item.kind is :required_notice), []) {
+    expect result.exit_code == 2 and files_in("out/screens") == before
+    return
+  }
+
+  loops = mall.screens.map(on => played_from("out/screens/{on.name}", mall.items))
+  expect loops.map(plays => ids(plays.sorted_by(play => play.id)))
+    == model.contents(mall.screens, live)
+  expect loops.all(plays => not has_rivals_together(plays))
+  expect files_in("out/screens") == listed_files(previewed.stdout).sorted()
+
+  is_any_refused =
+    live.any(item => item.kind is :booking(_) and not loops.any(plays => plays.has(item)))
+  expect result.exit_code == if is_any_refused { 1 } else { 0 }
+}
+
+test "a drawn mall's folders match the model and the preview" (seed: Int) with scenarios {
+  var rng = random.new(seed)
+  with_mall(() => {
+    // The second mall's folders replace the first's.
+    for _ in 0..2 {
+      drawn = random_mall(edit rng)
+
+      // A row that ends before it starts would stop the run, as input.tests shows.
+      items = drawn.items.filter(item => item.runs_on(item.first_day))
+      prepare_and_compare(Mall { ..drawn, items })
+    }
+  })
+}
+
+test "a screen with nothing to play gets an empty folder" with scenarios {
+  with_mall(() => {
+    expect run_command("prepare mall out").exit_code == 0
+    write_file("mall/notices.csv", notices.replace("all", "east"))
+    expect run_command(prepare_february).exit_code == 0
+    expect main_host().edit_disk(disk => disk.is_folder("out/screens/hall"))
+    expect files_in("out/screens/hall").is_empty()
   })
 }
 
