@@ -2,14 +2,37 @@
 // counting and ordering, so that they can catch its mistakes.
 import time { Date }
 import ./mall { Item, Mall, Screen }
+import ./rules { are_rivals, has_its_plays, is_current, is_in_zone, keeps_rivals_apart }
 
 // One screen's files, in the order in which it plays them.
 pub data Loop { screen: Screen, plays: List<Item> }
 
 pub fn Loop.length(self) -> Int { @plays.sum(play => play.length) }
 
+// What the audit has to find of each loop.
+pub spec fn Loop.is_sound(self, items: [Item], day: Date, left_out: Set<Text>) -> Bool {
+  @plays.sum(play => play.length) <= @screen.limit
+    and keeps_rivals_apart(@plays)
+    and (every play in @plays { items.has(play) and is_owed(play, @screen, day, left_out) })
+    and (every item in items {
+      if is_owed(item, @screen, day, left_out) { has_its_plays(item, @plays) }
+    })
+}
+
+pub spec fn is_owed(item: Item, screen: Screen, day: Date, left_out: Set<Text>) -> Bool {
+  is_current(item, day) and is_in_zone(item, screen) and not left_out.has(item.id)
+}
+
 // `left_out` has the ids of the items that the manager is told weren't placed.
 pub fn keeps_rules(mall: Mall, day: Date, loops: [Loop], left_out: Set<Text>) -> Bool {
+  // It lets no bad loop through, and stops no good one.
+  claim result
+    == (loops.map(made => made.screen) == mall.screens
+      and (every made in loops { made.is_sound(mall.items, day, left_out) })
+      and (every item in mall.items {
+        if left_out.has(item.id) { item.kind is not :required_notice }
+      }))
+
   loops.map(made => made.screen) == mall.screens
     and loops.all(made => made.length() <= made.screen.limit)
     and loops.all(made => made.separates_competitors())
@@ -24,6 +47,10 @@ fn is_due(item: Item, screen: Screen, day: Date, left_out: Set<Text>) -> Bool {
 }
 
 fn Loop.keeps_promises(self, items: [Item], day: Date, left_out: Set<Text>) -> Bool {
+  claim result == every item in items {
+    if is_owed(item, @screen, day, left_out) { has_its_plays(item, @plays) }
+  }
+
   items.all(item => {
     not is_due(item, @screen, day, left_out)
       or is_right_count(item, @plays.count(play => play == item))
@@ -35,16 +62,14 @@ fn is_right_count(item: Item, count: Int) -> Bool {
 }
 
 fn Loop.separates_competitors(self) -> Bool {
-  claim if result {
-    every at in 1..@plays.size { not compete(@plays[at - 1], @plays[at]) }
-  }
-
-  claim if result and @plays.size > 0 { not compete(@plays[@plays.size - 1], @plays[0]) }
+  claim result == keeps_rivals_apart(@plays)
 
   every at in 0..@plays.size { not compete(@plays[at], @plays[(at + 1) % @plays.size]) }
 }
 
 fn compete(a: Item, b: Item) -> Bool {
+  claim result == are_rivals(a, b)
+
   one = a.shop() else return false
   other = b.shop() else return false
   one.name != other.name and one.category is not none and one.category == other.category

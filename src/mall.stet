@@ -39,6 +39,9 @@ pub fn Item.runs_on(self, day: Date) -> Bool {
   // A shop gets both the first and the last day that it booked.
   claim if @last_day is some(last) and @first_day <= day <= last { result }
 
+  // A notice with no last day never expires.
+  claim if @last_day is none and @first_day <= day { result }
+
   @first_day <= day and day <= (@last_day else day)
 }
 

@@ -4,6 +4,7 @@ import ./admission { Unplaced, admit_bookings, admit_notices }
 import ./audit { Loop, keeps_rules }
 import ./lineup { Lineup }
 import ./mall { Item, Mall }
+import ./rules { has_its_plays, is_current, is_in_zone, keeps_rivals_apart }
 import ./spacing { arrange }
 
 pub type Plan {
@@ -12,10 +13,41 @@ pub type Plan {
   pub readonly loops: List<Loop>,
   pub readonly unplaced: List<Unplaced>,
 }
-  // Whatever is previewed or copied has passed the audit.
-  claim keeps_rules(@mall, @day, @loops, ids_of(@unplaced))
+  // Each screen has a loop, which keeps to its limit and keeps competitors apart.
+  claim @loops.map(made => made.screen) == @mall.screens
+  claim every made in @loops { made.plays.sum(play => play.length) <= made.screen.limit }
+  claim every made in @loops { keeps_rivals_apart(made.plays) }
+  // Nothing plays that's unknown, out of date, for another zone or listed as not placed.
+  claim every made in @loops {
+    every play in made.plays {
+      @mall.items.has(play)
+        and is_current(play, @day)
+        and is_in_zone(play, made.screen)
+        and not is_listed(play.id, @unplaced)
+    }
+  }
+  // Whatever is current gets its plays on every screen of its zones, or the manager is told.
+  claim every made in @loops {
+    every item in @mall.items {
+      if is_current(item, @day) and is_in_zone(item, made.screen) {
+        has_its_plays(item, made.plays) or is_listed(item.id, @unplaced)
+      }
+    }
+  }
+  // A required notice is never left out.
+  claim every item in @mall.items {
+    if item.kind is :required_notice { not is_listed(item.id, @unplaced) }
+  }
 
-fn ids_of(unplaced: [Unplaced]) -> Set<Text> { Set.of(unplaced.map(each => each.item.id)) }
+spec fn is_listed(id: Text, unplaced: [Unplaced]) -> Bool {
+  any each in unplaced { each.item.id == id }
+}
+
+fn ids_of(unplaced: [Unplaced]) -> Set<Text> {
+  claim every id: Text { result.has(id) == is_listed(id, unplaced) }
+
+  Set.of(unplaced.map(each => each.item.id))
+}
 
 // `clips` has the names of the files that can be copied. Fails with an `Unplaced` if a required
 // notice can't be shown, since no loop may go out without it.

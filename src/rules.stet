@@ -1,0 +1,35 @@
+// The words in which the brief's promises are claimed. None of this runs, and it calls none of the
+// code that it judges.
+import time { Date }
+import ./mall { Item, Screen }
+
+// Two different shops of one category.
+pub spec fn are_rivals(a: Item, b: Item) -> Bool {
+  a.kind is :booking(one)
+    and b.kind is :booking(other)
+    and one.category is not none
+    and one.category == other.category
+    and one.name != other.name
+}
+
+// No rivals are neighbors, even where the loop starts again.
+pub spec fn keeps_rivals_apart(plays: [Item]) -> Bool {
+  (every at in 1..plays.size { not are_rivals(plays[at - 1], plays[at]) })
+    and (plays.size == 0 or not are_rivals(plays[plays.size - 1], plays[0]))
+}
+
+// It has started, and hasn't expired.
+pub spec fn is_current(item: Item, day: Date) -> Bool {
+  item.first_day <= day and not (item.last_day is some(last) and last < day)
+}
+
+pub spec fn is_in_zone(item: Item, screen: Screen) -> Bool { item.zones.has(screen.zone) }
+
+// An optional notice plays at most as often as its row says, and anything else exactly that often.
+pub spec fn has_its_plays(item: Item, plays: [Item]) -> Bool {
+  if item.kind is :optional_notice {
+    plays.count_of(item) <= item.plays
+  } else {
+    plays.count_of(item) == item.plays
+  }
+}
