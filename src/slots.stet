@@ -1,5 +1,6 @@
 // The plays of one loop, numbered so that the code that orders them needn't compare names.
-import ./mall { Item }
+import ./mall { Item, Shop }
+import ./rules { are_rivals }
 
 // - `clip` is shared by the plays of one item.
 // - `owner` is shared by the plays of one shop. The public notices have one owner too.
@@ -12,33 +13,77 @@ pub fn Slot.clashes_with(self, other: Slot) -> Bool {
   @market == other.market and @owner != other.owner
 }
 
+pub spec fn are_well_numbered(slots: [Slot]) -> Bool {
+  (every slot in slots { slot.clip < slots.size and slot.owner < slots.size })
+    and (every slot in slots { slot.market < slots.size })
+    and owners_have_one_market(slots)
+}
+
+pub spec fn owners_have_one_market(slots: [Slot]) -> Bool {
+  every a in slots {
+    every b in slots { a.owner != b.owner or a.market == b.market }
+  }
+}
+
+pub spec fn is_clash_free(slots: [Slot]) -> Bool {
+  (every at in 1..slots.size { not slots[at].clashes_with(slots[at - 1]) })
+    and (slots.size == 0 or not slots[0].clashes_with(slots[slots.size - 1]))
+}
+
+// Slots clash just when their shops compete.
+pub spec fn clash_as_rivals(slots: [Slot]) -> Bool {
+  every a in slots {
+    every b in slots { a.clashes_with(b) == are_rivals(a.item, b.item) }
+  }
+}
+
 type Market = category(Text) | only(owner: Size)
 
 pub fn number(plays: [Item]) -> List<Slot> {
   claim identical(result.map(slot => slot.item), plays)
+  claim are_well_numbered(result) and clash_as_rivals(result)
+  claim never panics
 
-  var clips = Map<Text, Size>(), owners = Map<Text?, Size>(), markets = Map<Market, Size>()
+  var clips = Map<Text, Size>(), owners = Map<Shop?, Size>(), markets = Map<Market, Size>()
   var slots = List<Slot>()
-  for item in plays {
-    owner = number_of(edit owners, item.shop()?.name)
-    market: Market = if item.shop()?.category is some(name) {
-      :category(name)
-    } else {
-      :only(owner)
+  for at, item in plays {
+    invariant identical(slots.map(slot => slot.item), plays[..at])
+    invariant is_numbering(clips) and is_numbering(owners) and is_numbering(markets)
+    invariant clips.size <= at and owners.size <= at and markets.size <= at
+    invariant every slot in slots {
+      slot.clip < clips.size
+        and owners.get(slot.item.shop()) == slot.owner
+        and markets.get(market_of(slot.item, slot.owner)) == slot.market
     }
 
+    owner = number_of(edit owners, item.shop())
     slots.push(Slot {
       item,
       clip: number_of(edit clips, item.id),
       owner,
-      market: number_of(edit markets, market),
+      market: number_of(edit markets, market_of(item, owner)),
     })
   }
 
   slots
 }
 
+fn market_of(item: Item, owner: Size) -> Market {
+  if item.shop()?.category is some(name) { :category(name) } else { :only(owner) }
+}
+
+// Each key has its own number, counting from 0.
+spec fn is_numbering<K: Key>(numbers: Map<K, Size>) -> Bool {
+  every key, own in numbers {
+    own < numbers.size and every other, theirs in numbers { other == key or theirs != own }
+  }
+}
+
 fn number_of<K: Key + Copy>(edit numbers: Map<K, Size>, take key: K) -> Size {
+  claim if is_numbering(old numbers) { is_numbering(numbers) and result < numbers.size }
+  claim numbers.get(old key) == result and old numbers.size <= numbers.size <= old numbers.size + 1
+  claim every other, theirs in old numbers { numbers.get(other) == theirs }
+
   next = numbers.size
   numbers.get_or_insert(key, next)
 }

@@ -1,30 +1,39 @@
 // Chooses the order of a loop: competitors apart, and repeats as evenly spaced as it can find.
 import random
 import ./mall { Item }
+import ./rules { keeps_rivals_apart }
 import ./separating { separate }
-import ./slots { Slot, number }
+import ./slots { Slot, are_well_numbered, clash_as_rivals, is_clash_free, number }
 
 // Returns none if competitors would meet in every order. The same plays always get the same order,
 // so that the folders match an earlier preview.
 pub fn arrange(plays: [Item]) -> List<Item>? {
   // No play is lost or added.
   claim if result is some(arranged) { is_permutation(arranged, plays) }
+  claim if result is some(arranged) { keeps_rivals_apart(arranged) }
+  claim never panics
 
   numbered = number(plays)
   var order = interleaved(numbered)
+  prove are_well_numbered(order)
   if not separate(edit order) { return none }
+  prove are_well_numbered(order)
   even_out(edit order)
   if order.find_where(slot => slot.item.kind is :required_notice) is some(opening) {
     order.rotate_left(opening)
   }
 
+  prove is_permutation(order, numbered) and is_clash_free(order)
+  prove clash_as_rivals(order)
   order.map(slot => slot.item)
 }
 
 // A first draft, which takes no notice of competitors. Each clip's plays fall due at equal steps.
 // Its first is offset by a multiple of the golden ratio, so that clips don't all fall due together.
 fn interleaved(order: [Slot]) -> List<Slot> {
+  proved require are_well_numbered(order)
   claim is_permutation(result, order)
+  claim never panics
 
   var totals = List.filled(order.size, 0), seen = List.filled(order.size, 0)
   for slot in order { totals[slot.clip] += 1 }
@@ -51,12 +60,17 @@ const first_tolerance = 1.0
 // Tries random changes. Early on it keeps some that make things a little worse, to get out of dead
 // ends (threshold accepting).
 fn even_out(edit order: [Slot]) {
-  claim is_permutation(order, old order)
+  proved require are_well_numbered(order) and is_clash_free(order)
+  claim is_permutation(order, old order) and is_clash_free(order)
+  claim never panics
 
   if order.is_empty() { return }
   trials = min(trials_per_play * order.size, max_plays_measured / order.size)
   var rng = random.new(1), score = unevenness(order)
   for remaining in reverse 0..trials {
+    invariant is_permutation(order, old order) and is_clash_free(order)
+
+    spec before = order
     change = Change {
       from: rng.below(order.size),
       to: rng.below(order.size),
@@ -72,6 +86,7 @@ fn even_out(edit order: [Slot]) {
       score = new_score
     } else {
       change.opposite().apply(edit order)
+      prove order == before
     }
   }
 }
@@ -81,19 +96,52 @@ type Change { from: Size, to: Size, is_swap: Bool }
 
 fn Change.opposite(self) -> Change { Change { ..self, from: @to, to: @from } }
 
+// Where the play that the change leaves at `at` came from.
+spec fn Change.source_of(self, at: Int) -> Int {
+  if not @is_swap { return moved_source(@from, @to, at) }
+  if at == @to { @from } else if at == @from { @to } else { at }
+}
+
+spec fn moved_source(from: Int, to: Int, at: Int) -> Int {
+  if at == to {
+    from
+  } else if from <= at < to {
+    at + 1
+  } else if to < at <= from {
+    at - 1
+  } else {
+    at
+  }
+}
+
 fn Change.apply(self, edit order: [Slot]) {
+  proved require @from < order.size and @to < order.size
   claim is_permutation(order, old order)
+  claim every at in 0..order.size { order[at] == (old order)[@source_of(at)] }
+  claim never panics
 
   if @is_swap {
     order.swap(@from, @to)
   } else if @from < @to {
-    for at in @from..@to { order.swap(at, at + 1) }
+    for at in @from..@to {
+      invariant is_permutation(order, old order)
+      invariant every i in 0..order.size { order[i] == (old order)[moved_source(@from, at, i)] }
+
+      order.swap(at, at + 1)
+    }
   } else {
-    for at in reverse @to..@from { order.swap(at, at + 1) }
+    for at in reverse @to..@from {
+      invariant is_permutation(order, old order)
+      invariant every i in 0..order.size { order[i] == (old order)[moved_source(@from, at, i)] }
+
+      order.swap(at, at + 1)
+    }
   }
 }
 
 fn has_clash(order: [Slot]) -> Bool {
+  claim result == not is_clash_free(order)
+
   any at in 0..order.size { order[at].clashes_with(order[(at + 1) % order.size]) }
 }
 
@@ -103,6 +151,10 @@ const same_owner_penalty = 2.0
 
 // Scores how badly each clip, each shop and the notices as a whole are spread. Lower is better.
 fn unevenness(order: [Slot]) -> F64 {
+  proved require order.size > 0
+    and every slot in order { slot.clip < order.size and slot.owner < order.size }
+  claim never panics
+
   bunching(order, same_clip_penalty, slot => slot.clip)
     + bunching(order, same_owner_penalty, slot => slot.owner)
 }
@@ -115,7 +167,9 @@ type Starts { count: Int = 0, first: F64 = 0.0, last: F64 = 0.0, closeness: F64 
 fn bunching(order: [Slot], penalty: F64, group_of: fn(Slot) -> Size) -> F64 {
   var groups = List.filled(order.size, Starts {}), elapsed = 0.0, score = 0.0
   var previous = group_of(order[order.size - 1])
-  for slot in order {
+  for at, slot in order {
+    invariant every starts in groups { starts.count <= at }
+
     group = group_of(slot)
     if group == previous { score += penalty }
     previous = group
