@@ -7,6 +7,13 @@ part proofs/separating
 
 import ./slots { Slot, are_well_numbered, is_clash_free, owners_have_one_market }
 
+// Each market with several owners has a play from outside it for each of them.
+pub spec fn has_enough_outsiders(slots: [Slot]) -> Bool {
+  every slot in slots {
+    owners_in(slots, slot.market).size <= max(1, slots.size - plays_in(slots, slot.market))
+  }
+}
+
 pub spec fn plays_in(slots: [Slot], market: Int) -> Int {
   slots.count(slot => slot.market == market)
 }
@@ -33,6 +40,7 @@ pub fn separate(edit slots: [Slot]) -> Bool {
   proved require are_well_numbered(slots)
   claim is_permutation(slots, old slots)
   claim if result { is_clash_free(slots) }
+  claim if has_enough_outsiders(old slots) { result }
   claim never panics
 
   var waiting = Waiting.of(slots)
@@ -41,6 +49,11 @@ pub fn separate(edit slots: [Slot]) -> Bool {
     invariant waiting.has_room_for(slots) and waiting.counts(slots[at..])
     invariant every i in 1..at { not slots[i].clashes_with(slots[i - 1]) }
     invariant at == 0 or fits(slots[at..], slots[at - 1], slots[0], waiting.by_market.size)
+    invariant at > 0 or slots == old slots
+
+    proof if at > 0 or has_enough_outsiders(slots) {
+      never_stuck(slots, at, waiting.by_market.size)
+    }
 
     next = next_choice(slots, at, edit waiting) else return false
     move_back(edit slots, next, at)

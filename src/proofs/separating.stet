@@ -56,6 +56,181 @@ spec fn can_go_next(slots: [Slot], at: Int, index: Int, markets: Int) -> Bool {
     )
 }
 
+// Some slot can always go next.
+proof fn never_stuck(slots: [Slot], at: Int, markets: Int) {
+  require 0 <= at < slots.size, owners_have_one_market(slots)
+  require every slot in slots { slot.market < markets }
+  require if at == 0 {
+    has_enough_outsiders(slots)
+  } else {
+    fits(slots[at..], slots[at - 1], slots[0], markets)
+  }
+
+  claim any index in at..slots.size { can_go_next(slots, at, index, markets) }
+
+  if at == 0 {
+    prove every market in 0..markets {
+      slack(slots.without(0), slots[0], slots[0], market) >= 0
+    } by {
+      any_slot_can_open(slots, market)
+    }
+
+    prove slots[0..] == slots
+    prove can_go_next(slots, 0, 0, markets)
+  } else {
+    (rest, last, first) = (slots[at..], slots[at - 1], slots[0])
+    prove are_consistent(rest, last, first)
+    chosen = choice(rest, last, first, markets)
+    choice_fits(rest, last, first, markets)
+    prove can_go_next(slots, at, at + chosen, markets)
+  }
+}
+
+proof fn any_slot_can_open(slots: [Slot], market: Int) {
+  require slots.size > 0, owners_have_one_market(slots), has_enough_outsiders(slots)
+  claim slack(slots.without(0), slots[0], slots[0], market) >= 0
+
+  taking_one(slots, 0)
+  owners = owners_in(slots, market)
+  if owners.size > 0 { prove slots.has(owners[0]) and owners[0].market == market }
+  prove owners.size <= max(1, slots.size - plays_in(slots, market))
+  prove owners_in(slots.without(0), market).size
+    <= plays_in(slots.without(0), market)
+    <= slots.size - 1
+}
+
+spec fn are_consistent(rest: [Slot], last: Slot, first: Slot) -> Bool {
+  owners_have_one_market(rest)
+    and (last.owner != first.owner or last.market == first.market)
+    and (every slot in rest { slot.owner != last.owner or slot.market == last.market })
+    and (every slot in rest { slot.owner != first.owner or slot.market == first.market })
+}
+
+// A choice that always works, though the code may find an earlier one. A market with no slack has
+// to go next. Failing that, the last owner carries on, or else any other market follows it.
+spec fn choice(rest: [Slot], last: Slot, first: Slot, markets: Int) -> Int {
+  if tight_market(rest, last, first, markets) is some(market) {
+    return choice_in(rest, first, market)
+  }
+
+  if rest.find_where(slot => slot.owner == last.owner) is some(at) { return at }
+  outsider = rest.find_where(slot => slot.market != last.market) else return 0
+  choice_in(rest, first, rest[outsider].market)
+}
+
+spec fn tight_market(rest: [Slot], last: Slot, first: Slot, markets: Int) -> Int? {
+  claim if result is some(market) {
+    0 <= market < markets and market != last.market and slack(rest, last, first, market) == 0
+  }
+
+  claim if result is none {
+    every market in 0..markets {
+      market == last.market or slack(rest, last, first, market) != 0
+    }
+  }
+
+  if markets <= 0 { return none }
+  market = markets - 1
+  if market != last.market and slack(rest, last, first, market) == 0 { return market }
+  tight_market(rest, last, first, market)
+}
+
+// The first slot's owner is kept for the end, where it can join that slot's run.
+spec fn choice_in(rest: [Slot], first: Slot, market: Int) -> Int {
+  rest.find_where(slot => slot.market == market and slot.owner != first.owner)
+    else rest.find_where(slot => slot.market == market)
+    else 0
+}
+
+proof fn choice_fits(rest: [Slot], last: Slot, first: Slot, markets: Int) {
+  require rest.size > 0, are_consistent(rest, last, first), fits(rest, last, first, markets)
+  require last.market < markets, every slot in rest { slot.market < markets }
+
+  spec at = choice(rest, last, first, markets)
+  claim 0 <= at < rest.size and not rest[at].clashes_with(last)
+  claim fits(rest.without(at), rest[at], first, markets)
+
+  if tight_market(rest, last, first, markets) is some(tight) {
+    prove plays_in(rest, tight) > 0
+    choice_in_is_free(rest, last, first, tight)
+    prove every market in 0..markets { slack(rest.without(at), rest[at], first, market) >= 0 } by {
+      if market != tight { tight_market_goes_next(rest, last, first, at, market) }
+    }
+  } else if rest.any(slot => slot.owner == last.owner) {
+    prove 0 <= at < rest.size and rest[at].owner == last.owner
+    prove every market in 0..markets { slack(rest.without(at), rest[at], first, market) >= 0 } by {
+      prove slack(rest, last, first, market) >= Int(market != last.market)
+      owner_carries_on(rest, last, first, at, market)
+    }
+  } else {
+    prove plays_of(rest, last.owner) == 0 and slack(rest, last, first, last.market) >= 0
+    prove plays_in(rest, last.market) < rest.size
+    if rest.find_where(slot => slot.market != last.market) is some(outsider) {
+      prove plays_in(rest, rest[outsider].market) > 0
+      choice_in_is_free(rest, last, first, rest[outsider].market)
+      prove every market in 0..markets {
+        slack(rest.without(at), rest[at], first, market) >= 0
+      } by {
+        prove slack(rest, last, first, market) >= Int(market != last.market)
+        if market != rest[at].market { outsider_follows(rest, last, first, at, market) }
+      }
+    }
+  }
+}
+
+// Moving to a new market costs that market no slack.
+proof fn choice_in_is_free(rest: [Slot], last: Slot, first: Slot, market: Int) {
+  require are_consistent(rest, last, first), market != last.market, plays_in(rest, market) > 0
+
+  spec at = choice_in(rest, first, market)
+  claim 0 <= at < rest.size and rest[at].market == market
+  claim slack(rest.without(at), rest[at], first, market) >= slack(rest, last, first, market)
+
+  prove 0 <= at < rest.size and rest[at].market == market
+  taking_one(rest, at)
+  if rest[at].owner == first.owner {
+    owners = owners_in(rest, market)
+    prove every slot in owners { slot.owner == first.owner }
+    if owners.size > 1 { prove owners[0].owner != owners[1].owner }
+    prove owners.size <= 1
+  }
+}
+
+// A market with no slack has so many plays that every other market has slack to spare.
+proof fn tight_market_goes_next(rest: [Slot], last: Slot, first: Slot, at: Int, market: Int) {
+  require are_consistent(rest, last, first), 0 <= at < rest.size
+  require rest[at].market != last.market, rest[at].market != market
+  require slack(rest, last, first, rest[at].market) == 0
+  claim slack(rest.without(at), rest[at], first, market) >= 0
+
+  taking_one(rest, at)
+  markets_are_disjoint(rest, market, rest[at].market)
+}
+
+proof fn markets_are_disjoint(slots: [Slot], a: Int, b: Int) {
+  require a != b
+  claim plays_in(slots, a) + plays_in(slots, b) <= slots.size
+}
+
+proof fn owner_carries_on(rest: [Slot], last: Slot, first: Slot, at: Int, market: Int) {
+  require are_consistent(rest, last, first), 0 <= at < rest.size, rest[at].owner == last.owner
+  claim slack(rest.without(at), rest[at], first, market)
+    >= slack(rest, last, first, market) - Int(market != last.market)
+
+  taking_one(rest, at)
+  prove plays_of(rest, last.owner) > 0
+}
+
+proof fn outsider_follows(rest: [Slot], last: Slot, first: Slot, at: Int, market: Int) {
+  require are_consistent(rest, last, first), 0 <= at < rest.size, plays_of(rest, last.owner) == 0
+  require rest[at].market != last.market, rest[at].market != market
+  require slack(rest, last, first, market) >= Int(market != last.market)
+  claim slack(rest.without(at), rest[at], first, market) >= 0
+
+  taking_one(rest, at)
+  prove plays_in(rest.without(at), market) <= rest.size - 1
+}
+
 // With nothing left to go between them, the last slot fits only if it can meet the first.
 proof fn ends_meet(last: Slot, first: Slot, markets: Int) {
   require last.market < markets, fits([], last, first, markets)
