@@ -33,3 +33,40 @@ pub spec fn has_its_plays(item: Item, plays: [Item]) -> Bool {
     plays.count_of(item) == item.plays
   }
 }
+
+pub spec fn is_in_category(item: Item, category: Text) -> Bool {
+  item.kind is :booking(shop) and shop.category == category
+}
+
+// The names of the category's shops that have any of these items, each once.
+pub spec fn shops_in(items: [Item], category: Text) -> [Text] {
+  claim result.all_distinct(name => name)
+  claim every item in items {
+    if item.kind is :booking(shop) and shop.category == category { result.has(shop.name) }
+  }
+
+  claim every name in result {
+    any item in items {
+      item.kind is :booking(shop) and shop.category == category and shop.name == name
+    }
+  }
+
+  claim result.size <= items.count(item => is_in_category(item, category))
+
+  last = items.last() else return []
+  earlier = shops_in(items[..items.size - 1], category)
+  :booking(shop) = last.kind else return earlier
+  if shop.category == category and not earlier.has(shop.name) {
+    earlier + [shop.name]
+  } else {
+    earlier
+  }
+}
+
+// Each category with several shops has a play from outside it for each of them.
+pub spec fn has_enough_separators(plays: [Item]) -> Bool {
+  every category: Text {
+    shops_in(plays, category).size
+      <= max(1, plays.count(play => not is_in_category(play, category)))
+  }
+}

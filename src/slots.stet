@@ -30,10 +30,13 @@ pub spec fn is_clash_free(slots: [Slot]) -> Bool {
     and (slots.size == 0 or not slots[0].clashes_with(slots[slots.size - 1]))
 }
 
-// Slots clash just when their shops compete.
-pub spec fn clash_as_rivals(slots: [Slot]) -> Bool {
+// An owner is a shop, and two owners share a market just when they compete.
+pub spec fn number_their_shops(slots: [Slot]) -> Bool {
   every a in slots {
-    every b in slots { a.clashes_with(b) == are_rivals(a.item, b.item) }
+    every b in slots {
+      (a.owner == b.owner) == (a.item.shop() == b.item.shop())
+        and (a.market == b.market) == (a.owner == b.owner or are_rivals(a.item, b.item))
+    }
   }
 }
 
@@ -41,7 +44,7 @@ type Market = category(Text) | only(owner: Size)
 
 pub fn number(plays: [Item]) -> List<Slot> {
   claim identical(result.map(slot => slot.item), plays)
-  claim are_well_numbered(result) and clash_as_rivals(result)
+  claim are_well_numbered(result) and number_their_shops(result)
   claim never panics
 
   var clips = Map<Text, Size>(), owners = Map<Shop?, Size>(), markets = Map<Market, Size>()

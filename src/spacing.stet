@@ -1,9 +1,11 @@
 // Chooses the order of a loop: competitors apart, and repeats as evenly spaced as it can find.
+part proofs/spacing
+
 import random
 import ./mall { Item }
-import ./rules { keeps_rivals_apart }
-import ./separating { separate }
-import ./slots { Slot, are_well_numbered, clash_as_rivals, is_clash_free, number }
+import ./rules { has_enough_separators, is_in_category, keeps_rivals_apart, shops_in }
+import ./separating { has_enough_outsiders, owners_in, plays_in, separate }
+import ./slots { Slot, are_well_numbered, number_their_shops, is_clash_free, number }
 
 // Returns none if competitors would meet in every order. The same plays always get the same order,
 // so that the folders match an earlier preview.
@@ -11,11 +13,14 @@ pub fn arrange(plays: [Item]) -> List<Item>? {
   // No play is lost or added.
   claim if result is some(arranged) { is_permutation(arranged, plays) }
   claim if result is some(arranged) { keeps_rivals_apart(arranged) }
+  claim if has_enough_separators(plays) { result is not none }
   claim never panics
 
   numbered = number(plays)
   var order = interleaved(numbered)
   prove are_well_numbered(order)
+  prove number_their_shops(order) and is_permutation(order.map(slot => slot.item), plays)
+  proof if has_enough_separators(plays) { separators_are_outsiders(plays, order) }
   if not separate(edit order) { return none }
   prove are_well_numbered(order)
   even_out(edit order)
@@ -24,7 +29,7 @@ pub fn arrange(plays: [Item]) -> List<Item>? {
   }
 
   prove is_permutation(order, numbered) and is_clash_free(order)
-  prove clash_as_rivals(order)
+  prove number_their_shops(order)
   order.map(slot => slot.item)
 }
 
@@ -95,24 +100,6 @@ fn even_out(edit order: [Slot]) {
 type Change { from: Size, to: Size, is_swap: Bool }
 
 fn Change.opposite(self) -> Change { Change { ..self, from: @to, to: @from } }
-
-// Where the play that the change leaves at `at` came from.
-spec fn Change.source_of(self, at: Int) -> Int {
-  if not @is_swap { return moved_source(@from, @to, at) }
-  if at == @to { @from } else if at == @from { @to } else { at }
-}
-
-spec fn moved_source(from: Int, to: Int, at: Int) -> Int {
-  if at == to {
-    from
-  } else if from <= at < to {
-    at + 1
-  } else if to < at <= from {
-    at - 1
-  } else {
-    at
-  }
-}
 
 fn Change.apply(self, edit order: [Slot]) {
   proved require @from < order.size and @to < order.size
