@@ -1,6 +1,9 @@
 // What one screen has promised to show, before it's put in order, and whether there's room for
 // more.
+part proofs/lineup
+
 import ./mall { Item, Screen }
+import ./rules { have_own_ids }
 
 // `promised` has the required notices and the bookings. `fillers` has the optional notices, with
 // the shortest first. `free` is in milliseconds.
@@ -8,12 +11,15 @@ pub type Lineup {
   pub readonly screen: Screen,
   pub readonly promised: List<Item>,
   pub readonly free: Int,
-  fillers: List<Item>,
+  pub readonly fillers: List<Item>,
 }
   // Time is never sold twice.
   claim @free >= 0 and @free + @promised.sum(item => item.plays * item.length) == @screen.limit
 
 pub fn Lineup.new(screen: Screen, fillers: [Item]) -> Lineup {
+  claim result.screen == screen and result.promised.is_empty()
+  claim is_permutation(result.fillers, fillers)
+
   Lineup {
     screen,
     promised: [],
@@ -30,6 +36,8 @@ pub fn Lineup.has_time_for(self, item: Item) -> Bool {
 
 pub fn Lineup.promise(edit self, item: Item) {
   require @has_time_for(item)
+  claim @promised == old @promised + [item] and @screen == old @screen and @fillers == old @fillers
+  claim never panics
 
   @free -= item.plays * item.length
   @promised.push(item)
@@ -40,6 +48,8 @@ data Shortage { category: Text, plays: Int }
 
 // At most one category can be short, since each one's shops serve to separate the other's.
 fn Lineup.shortage(self) -> Shortage? {
+  claim if result is some(shortage) { shortage.plays > 0 }
+
   var shops = Map<Text, Set<Text>>(), plays = Map<Text, Int>()
   for item in @promised {
     if item.shop() is some(shop) and shop.category is some(category) {
@@ -57,13 +67,36 @@ fn Lineup.shortage(self) -> Shortage? {
   none
 }
 
+// Each play is one of the notices, and none has more than its row allows.
+spec fn are_drawn_from(plays: [Item], fillers: [Item]) -> Bool {
+  every item: Item {
+    plays.count_of(item) <= if fillers.has(item) { item.plays } else { 0 }
+  }
+}
+
 // Returns the quickest `count` plays of optional notices, or none if there's no time for so many.
 fn Lineup.separators(self, count: Int) -> List<Item>? {
+  proved require count >= 0
   claim if result is some(plays) { plays.sum(play => play.length) <= @free }
+  claim if result is some(plays) { plays.size == count }
+  claim if count == 0 { result is not none }
+  claim if result is some(plays) and have_own_ids(@fillers) { are_drawn_from(plays, @fillers) }
+  claim never panics
 
   var plays = List<Item>(), free = @free
-  for filler in @fillers {
-    for _ in 0..min(filler.plays, count - plays.size) {
+  for at, filler in @fillers {
+    invariant free >= 0 and free + plays.sum(play => play.length) == @free and plays.size <= count
+    invariant if have_own_ids(@fillers) { are_drawn_from(plays, @fillers[..at]) }
+
+    spec earlier = plays
+    proof if have_own_ids(@fillers) { is_there_once(@fillers, at) }
+    for added in 0..min(filler.plays, count - plays.size) {
+      invariant free >= 0 and free + plays.sum(play => play.length) == @free
+      invariant plays.size == earlier.size + added
+      invariant every item: Item {
+        plays.count_of(item) == earlier.count_of(item) + if item == filler { added } else { 0 }
+      }
+
       if filler.length > free { return none }
       free -= filler.length
       plays.push(filler)
@@ -83,11 +116,19 @@ pub fn Lineup.crowded_category(self) -> Text? {
 pub fn Lineup.plays(self) -> List<Item>? {
   claim if result is some(plays) { plays.sum(play => play.length) <= @screen.limit }
 
+  // Each promise is kept exactly. Only optional notices are added, each up to its own count.
+  claim if result is some(plays) and have_own_ids(@fillers) {
+    every item: Item {
+      extra = plays.count_of(item) - @promised.count_of(item) * item.plays
+      0 <= extra <= if @fillers.has(item) { item.plays } else { 0 }
+    }
+  }
+
   var plays = try @separators(@shortage()?.plays else 0)
   top_up(edit plays, @fillers, @free)
+  spec optional = plays
   for at, item in @promised {
-    invariant plays.sum(play => play.length)
-      <= @free + @promised[..at].sum(each => each.plays * each.length)
+    invariant plays == optional + spelled_out(@promised[..at])
 
     plays.grow_by(item.plays, item)
   }
@@ -99,14 +140,26 @@ pub fn Lineup.plays(self) -> List<Item>? {
 fn top_up(edit plays: List<Item>, fillers: [Item], spare: Int) {
   require plays.sum(play => play.length) <= spare
   claim plays.sum(play => play.length) <= spare
+  claim (old plays).is_prefix_of(plays)
+  claim if have_own_ids(fillers) and are_drawn_from(old plays, fillers) {
+    are_drawn_from(plays, fillers)
+  }
 
   var free = spare - plays.sum(play => play.length)
   var counts = fillers.map(filler => plays.count(play => play.id == filler.id))
   loop {
+    invariant free >= 0 and free + plays.sum(play => play.length) == spare
+    invariant (old plays).is_prefix_of(plays) and counts.size == fillers.size
+    invariant if have_own_ids(fillers) and are_drawn_from(old plays, fillers) {
+      are_drawn_from(plays, fillers)
+        and every at, filler in fillers { counts[at] >= plays.count_of(filler) }
+    }
+
     wanting = List
       .filled_by(fillers.size, at => at)
       .filter(at => counts[at] < fillers[at].plays and fillers[at].length <= free)
     next = wanting.min_by(at => counts[at]) else return
+    proof if have_own_ids(fillers) { is_there_once(fillers, next) }
     free -= fillers[next].length
     counts[next] += 1
     plays.push(fillers[next])

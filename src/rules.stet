@@ -70,3 +70,10 @@ pub spec fn has_enough_separators(plays: [Item]) -> Bool {
       <= max(1, plays.count(play => not is_in_category(play, category)))
   }
 }
+
+// No item is there twice, and no two share an id.
+pub spec fn have_own_ids(items: [Item]) -> Bool {
+  every a in items {
+    items.count_of(a) == 1 and every b in items { a.id != b.id or a == b }
+  }
+}
