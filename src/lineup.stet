@@ -3,7 +3,7 @@
 part proofs/lineup
 
 import ./mall { Item, Screen }
-import ./rules { have_own_ids }
+import ./rules { has_enough_separators, have_own_ids, is_in_category, shops_in }
 
 // `promised` has the required notices and the bookings. `fillers` has the optional notices, with
 // the shortest first. `free` is in milliseconds.
@@ -28,6 +28,10 @@ pub fn Lineup.new(screen: Screen, fillers: [Item]) -> Lineup {
   }
 }
 
+pub spec fn Lineup.has_sound_fillers(self) -> Bool {
+  have_own_ids(@fillers) and every item in @fillers { item.kind is :optional_notice }
+}
+
 pub fn Lineup.has_time_for(self, item: Item) -> Bool {
   claim result == (item.plays * item.length <= @free)
 
@@ -43,21 +47,66 @@ pub fn Lineup.promise(edit self, item: Item) {
   @promised.push(item)
 }
 
+// How many more plays it would take to keep the category's shops apart, if that's above 0.
+pub spec fn separators_lacking(promised: [Item], category: Text) -> Int {
+  shops = shops_in(promised, category).size
+  if shops > 1 {
+    shops - (promised.sum(item => item.plays) - plays_within(promised, category))
+  } else {
+    0
+  }
+}
+
+pub spec fn plays_within(promised: [Item], category: Text) -> Int {
+  promised.sum(item => if is_in_category(item, category) { item.plays } else { 0 })
+}
+
 // A category has more shops than there are promised plays to put between them.
 data Shortage { category: Text, plays: Int }
 
 // At most one category can be short, since each one's shops serve to separate the other's.
 fn Lineup.shortage(self) -> Shortage? {
-  claim if result is some(shortage) { shortage.plays > 0 }
+  claim if result is some(shortage) {
+    0 < shortage.plays == separators_lacking(@promised, shortage.category)
+  }
+
+  claim if result is none {
+    every category: Text { separators_lacking(@promised, category) <= 0 }
+  }
+
+  claim never panics
 
   var shops = Map<Text, Set<Text>>(), plays = Map<Text, Int>()
-  for item in @promised {
+  for at, item in @promised {
+    invariant every category: Text {
+      (shops.get(category)?.keys() else []) == shops_in(@promised[..at], category)
+    }
+
+    invariant every category: Text {
+      (plays.get(category) else 0) == plays_within(@promised[..at], category)
+    }
+
+    invariant every category: Text { plays.has(category) == shops.has(category) }
+
+    prove every category: Text {
+      0 <= plays_within(@promised[..at + 1], category) <= @screen.limit
+    } by {
+      plays_take_time(@promised[..at + 1], category)
+    }
+
     if item.shop() is some(shop) and shop.category is some(category) {
       shops.get_or_insert(category, Set()).add(shop.name)
       plays.get_or_insert(category, 0) += item.plays
     }
   }
 
+  prove every category: Text {
+    0 <= plays_within(@promised, category) <= @promised.sum(item => item.plays) <= @screen.limit
+  } by {
+    plays_take_time(@promised, category)
+  }
+
+  proof plays_take_time(@promised, "")
   total = @promised.sum(item => item.plays)
   for category, names in shops {
     lacking = names.size - (total - plays[category])
@@ -108,6 +157,9 @@ fn Lineup.separators(self, count: Int) -> List<Item>? {
 
 // Returns the category whose shops would meet in every order, even with optional notices.
 pub fn Lineup.crowded_category(self) -> Text? {
+  claim if result is some(category) { separators_lacking(@promised, category) > 0 }
+  claim never panics
+
   shortage = try @shortage()
   if @separators(shortage.plays) is none { shortage.category } else { none }
 }
@@ -124,13 +176,32 @@ pub fn Lineup.plays(self) -> List<Item>? {
     }
   }
 
+  // There are enough plays to keep competitors apart, unless the screen is known to be crowded.
+  claim if result is some(plays) and @has_sound_fillers() { has_enough_separators(plays) }
+  claim (result is none) == (@crowded_category() is not none)
+  claim never panics
+
   var plays = try @separators(@shortage()?.plays else 0)
   top_up(edit plays, @fillers, @free)
+  prove every category: Text { separators_lacking(@promised, category) <= plays.size } by {
+    if @shortage() is some(shortage) { only_one_is_short(@promised, shortage.category, category) }
+  }
+
   spec optional = plays
   for at, item in @promised {
     invariant plays == optional + spelled_out(@promised[..at])
 
     plays.grow_by(item.plays, item)
+  }
+
+  proof if @has_sound_fillers() {
+    prove every play in optional { @fillers.has(play) } by { prove optional.count_of(play) > 0 }
+    prove every category: Text {
+      shops_in(plays, category).size
+        <= max(1, plays.count(play => not is_in_category(play, category)))
+    } by {
+      notices_make_up_the_lack(@promised, optional, category)
+    }
   }
 
   plays
@@ -141,6 +212,7 @@ fn top_up(edit plays: List<Item>, fillers: [Item], spare: Int) {
   require plays.sum(play => play.length) <= spare
   claim plays.sum(play => play.length) <= spare
   claim (old plays).is_prefix_of(plays)
+  claim never panics
   claim if have_own_ids(fillers) and are_drawn_from(old plays, fillers) {
     are_drawn_from(plays, fillers)
   }
@@ -149,6 +221,7 @@ fn top_up(edit plays: List<Item>, fillers: [Item], spare: Int) {
   var counts = fillers.map(filler => plays.count(play => play.id == filler.id))
   loop {
     invariant free >= 0 and free + plays.sum(play => play.length) == spare
+    invariant every count in counts { count <= plays.size }
     invariant (old plays).is_prefix_of(plays) and counts.size == fillers.size
     invariant if have_own_ids(fillers) and are_drawn_from(old plays, fillers) {
       are_drawn_from(plays, fillers)

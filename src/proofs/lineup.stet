@@ -28,3 +28,57 @@ proof fn is_there_once(items: [Item], at: Int) {
     i == at or items.without(at)[if i < at { i } else { i - 1 }] == item
   }
 }
+
+// Each play takes a millisecond or more, so the screen's limit also limits their number.
+proof fn plays_take_time(items: [Item], category: Text) {
+  claim 0 <= plays_within(items, category) <= items.sum(item => item.plays)
+  claim items.sum(item => item.plays) <= items.sum(item => item.plays * item.length)
+}
+
+// A category has a play for each of its shops, and those separate any other category's.
+proof fn only_one_is_short(items: [Item], short: Text, other: Text) {
+  require separators_lacking(items, short) > 0
+  claim other == short or separators_lacking(items, other) <= 0
+
+  each_shop_plays(items, short)
+  each_shop_plays(items, other)
+  if other != short { categories_are_disjoint(items, short, other) }
+}
+
+proof fn each_shop_plays(items: [Item], category: Text) {
+  claim shops_in(items, category).size <= plays_within(items, category)
+}
+
+proof fn categories_are_disjoint(items: [Item], a: Text, b: Text) {
+  require a != b
+  claim plays_within(items, a) + plays_within(items, b) <= items.sum(item => item.plays)
+}
+
+proof fn notices_make_up_the_lack(promised: [Item], optional: [Item], category: Text) {
+  require separators_lacking(promised, category) <= optional.size
+  require every play in optional { play.kind is :optional_notice }
+
+  spec plays = optional + spelled_out(promised)
+  claim shops_in(plays, category).size
+    <= max(1, plays.count(play => not is_in_category(play, category)))
+
+  prove every play in spelled_out(promised) { promised.has(play) } by {
+    prove spelled_out(promised).count_of(play) > 0
+  }
+
+  prove every play in plays { play.kind is :optional_notice or promised.has(play) }
+  pigeonhole(shops_in(plays, category), name => name, shops_in(promised, category))
+  outsiders_spelled_out(promised, category)
+  prove optional.count(play => not is_in_category(play, category)) == optional.size
+}
+
+proof fn outsiders_spelled_out(items: [Item], category: Text) {
+  claim spelled_out(items).count(play => not is_in_category(play, category))
+    == items.sum(item => item.plays) - plays_within(items, category)
+
+  if items.last() is some(last) {
+    outsiders_spelled_out(items[..items.size - 1], category)
+    prove repeated(last, last.plays).count(play => not is_in_category(play, category))
+      == if is_in_category(last, category) { 0 } else { last.plays }
+  }
+}
