@@ -1,6 +1,9 @@
 // Shares out the screens' time: required notices first, and then the bookings in order.
+part proofs/admission
+
 import ./lineup { Lineup }
 import ./mall { Item, Screen }
+import ./rules { have_own_ids, is_in_zone, is_part_of, part_has_own_ids, shops_in }
 
 // Why an item can't be added. `free` is in milliseconds.
 pub type Obstacle =
@@ -10,13 +13,86 @@ pub type Obstacle =
 
 pub data Unplaced { item: Item, obstacle: Obstacle }
 
+pub spec fn items_of(unplaced: [Unplaced]) -> [Item] { unplaced.map(each => each.item) }
+
+// Each screen has been promised those of `offered` that are for its zone and aren't in `left`.
+// Nothing else has changed.
+pub spec fn have_taken(after: [Lineup], before: [Lineup], offered: [Item], left: [Item]) -> Bool {
+  after.size == before.size and every at, lineup in after {
+    lineup.screen == before[at].screen
+      and lineup.fillers == before[at].fillers
+      and every item: Item {
+        taken = if is_in_zone(item, lineup.screen) {
+          offered.count_of(item) - left.count_of(item)
+        } else {
+          0
+        }
+
+        lineup.promised.count_of(item) == before[at].promised.count_of(item) + taken
+      }
+  }
+}
+
+pub spec fn are_uncrowded(lineups: [Lineup]) -> Bool {
+  every lineup in lineups { lineup.crowded_category() is none }
+}
+
 // Returns a lineup for each screen. Fails with an `Unplaced` if a required notice doesn't fit.
 pub fn admit_notices(screens: [Screen], items: [Item]) -> List<Lineup> {
+  proved require have_own_ids(items)
+  claim if succeeds {
+    result.map(lineup => lineup.screen) == screens and are_uncrowded(result)
+  }
+
+  claim if succeeds {
+    every lineup in result {
+      lineup.promised
+          == items.filter(item => item.kind is :required_notice and is_in_zone(item, lineup.screen))
+        and lineup.has_sound_fillers()
+        and every item in lineup.fillers { items.has(item) and is_in_zone(item, lineup.screen) }
+    }
+  }
+
+  claim never panics
+
   fillers = items.filter(item => item.kind is :optional_notice)
   var lineups = screens.map(screen => Lineup(screen, fillers.filter(item => item.is_for(screen))))
-  for item in items.filter(each => each.kind is :required_notice) {
+  spec empty = lineups
+  prove every lineup in lineups { lineup.has_sound_fillers() } by {
+    prove is_part_of(lineup.fillers, items)
+    part_has_own_ids(lineup.fillers, items)
+  }
+
+  prove every lineup in lineups {
+    every item in lineup.fillers { items.has(item) and is_in_zone(item, lineup.screen) }
+  }
+
+  notices = items.filter(each => each.kind is :required_notice)
+  for at, item in notices {
+    invariant lineups.size == empty.size and every i, lineup in lineups {
+      lineup.screen == empty[i].screen
+        and lineup.fillers == empty[i].fillers
+        and lineup.promised == notices[..at].filter(each => is_in_zone(each, lineup.screen))
+    }
+
     if lack_of_time(lineups, item) is some(obstacle) { fail Unplaced { item, obstacle } }
     promise_everywhere(edit lineups, item)
+  }
+
+  prove every lineup in lineups {
+    lineup.promised
+      == items.filter(item => item.kind is :required_notice and is_in_zone(item, lineup.screen))
+  } by {
+    notices_for(items, lineup.screen)
+  }
+
+  prove every lineup in lineups { lineup.has_sound_fillers() }
+  prove every lineup in lineups {
+    every item in lineup.fillers { items.has(item) and is_in_zone(item, lineup.screen) }
+  }
+
+  prove every lineup in lineups { lineup.crowded_category() is none } by {
+    notices_crowd_nothing(lineup)
   }
 
   lineups
@@ -26,12 +102,30 @@ pub fn admit_notices(screens: [Screen], items: [Item]) -> List<Lineup> {
 // refused before it, so they're all tried again until nothing changes. That also makes each
 // obstacle true of the final lineups.
 pub fn admit_bookings(edit lineups: List<Lineup>, items: [Item]) -> List<Unplaced> {
+  proved require have_own_ids(items) and are_uncrowded(lineups)
+  spec bookings = items.filter(item => item.kind is :booking(_))
+
+  // Each booking is on all of its screens, or else it's refused and on none.
+  claim have_taken(lineups, old lineups, bookings, items_of(result))
+  claim is_part_of(items_of(result), bookings)
+  claim are_uncrowded(lineups)
+  claim never panics
+
   var waiting = items.filter(item => item.kind is :booking(_))
   loop {
+    invariant have_taken(lineups, old lineups, bookings, waiting)
+    invariant is_part_of(waiting, bookings) and are_uncrowded(lineups)
+
     tried = waiting.size
     var refused = List<Unplaced>()
     while not waiting.is_empty() {
+      invariant have_taken(lineups, old lineups, bookings, items_of(refused) + waiting)
+      invariant is_part_of(items_of(refused) + waiting, bookings) and are_uncrowded(lineups)
+
+      spec queue = waiting
       item = waiting.remove(0)
+      prove queue == [item] + waiting
+      proof part_has_own_ids(waiting, items)
       admit(edit lineups, item, edit waiting) catch obstacle {
         refused.push(Unplaced { item, obstacle })
       }
@@ -45,20 +139,35 @@ pub fn admit_bookings(edit lineups: List<Lineup>, items: [Item]) -> List<Unplace
 // Puts a booking on all of its screens, or fails with an `Obstacle`. If it needs waiting bookings
 // to keep it from its competitors, those are accepted with it, ahead of their turn.
 fn admit(edit lineups: List<Lineup>, booking: Item, edit waiting: List<Item>) {
+  proved require have_own_ids(waiting)
+
   // A refused booking takes no time on any screen, and costs nobody their place in the queue.
   claim if fails {
     identical(lineups, old lineups) and identical(waiting, old waiting)
   }
+
+  claim if succeeds {
+    have_taken(lineups, old lineups, [booking] + old waiting, waiting)
+  }
+
+  claim if succeeds { is_part_of(waiting, old waiting) and are_uncrowded(lineups) }
+  claim never panics
 
   if lack_of_time(lineups, booking) is some(obstacle) { fail obstacle }
   var trial = copy lineups, helpers = Set<Text>()
   promise_everywhere(edit trial, booking)
   if first_crowding(trial) is some(first) {
     while first_crowding(trial) is some(crowding) {
+      invariant have_taken(trial, lineups, [booking] + waiting, unused(waiting, helpers))
+
       helper = find_helper(trial, crowding, waiting, helpers)
         else fail Obstacle.crowded(first.screen.name, first.category)
+      spec left = unused(waiting, helpers)
       promise_everywhere(edit trial, helper)
       helpers.add(helper.id)
+      prove every item: Item {
+        unused(waiting, helpers).count_of(item) == left.count_of(item) - Int(item == helper)
+      }
     }
   }
 
@@ -69,8 +178,18 @@ fn admit(edit lineups: List<Lineup>, booking: Item, edit waiting: List<Item>) {
 // Finds the earliest waiting booking that has time to go between the crowded shops. One that would
 // crowd another screen is a last resort, since it will need helpers of its own.
 fn find_helper(lineups: [Lineup], crowding: Crowding, waiting: [Item], used: Set<Text>) -> Item? {
+  claim if result is some(item) {
+    waiting.has(item) and not used.has(item.id) and have_time_for(lineups, item)
+  }
+
+  claim never panics
+
   var last_resort: Item? = none
   for item in waiting {
+    invariant if last_resort is some(kept) {
+      waiting.has(kept) and not used.has(kept.id) and have_time_for(lineups, kept)
+    }
+
     can_help = not used.has(item.id)
       and item.is_for(crowding.screen)
       and item.shop()?.category != crowding.category
@@ -84,6 +203,9 @@ fn find_helper(lineups: [Lineup], crowding: Crowding, waiting: [Item], used: Set
 }
 
 fn would_crowd(lineup: Lineup, item: Item) -> Bool {
+  proved require not item.is_for(lineup.screen) or lineup.has_time_for(item)
+  claim never panics
+
   if not item.is_for(lineup.screen) or lineup.crowded_category() is not none { return false }
   var trial = copy lineup
   trial.promise(item)
@@ -91,12 +213,25 @@ fn would_crowd(lineup: Lineup, item: Item) -> Bool {
 }
 
 fn lack_of_time(lineups: [Lineup], item: Item) -> Obstacle? {
+  claim (result is none) == have_time_for(lineups, item)
+
   full =
     try lineups.first_where(lineup => item.is_for(lineup.screen) and not lineup.has_time_for(item))
   :no_time(full.screen.name, full.free)
 }
 
 fn promise_everywhere(edit lineups: [Lineup], item: Item) {
+  proved require have_time_for(lineups, item)
+  claim every at, lineup in lineups {
+    before = (old lineups)[at]
+    lineup.screen == before.screen
+      and lineup.fillers == before.fillers
+      and lineup.promised
+        == if is_in_zone(item, lineup.screen) { before.promised + [item] } else { before.promised }
+  }
+
+  claim never panics
+
   for edit lineup in lineups {
     if item.is_for(lineup.screen) { lineup.promise(item) }
   }
@@ -106,6 +241,9 @@ fn promise_everywhere(edit lineups: [Lineup], item: Item) {
 type Crowding { screen: Screen, category: Text }
 
 fn first_crowding(lineups: [Lineup]) -> Crowding? {
+  claim (result is none) == are_uncrowded(lineups)
+  claim never panics
+
   for lineup in lineups {
     if lineup.crowded_category() is some(category) {
       return Crowding { screen: lineup.screen, category }

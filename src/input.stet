@@ -1,5 +1,6 @@
 // Turns the manager's four sheets into a Mall.
 import ./mall { Item, Kind, Mall, Screen, Shop }
+import ./rules { distinct_ids_are_own, have_own_ids }
 import ./sheet { Mistake, Row, key, read_rows }
 
 pub data Sheets { screens: Text, shops: Text, notices: Text, bookings: Text }
@@ -9,6 +10,9 @@ const item_columns: List<Text> = ["id", "clip", "seconds", "plays", "zones", "fr
 const every_zone = "all"
 
 pub fn parse(sheets: Sheets) -> Mall {
+  // The planner's proofs rely on this.
+  claim if succeeds { have_own_ids(result.items) }
+
   var draft = Draft {}
   var problems = read_rows(
     "screens.csv",
@@ -35,6 +39,8 @@ pub fn parse(sheets: Sheets) -> Mall {
   )
   if not problems.is_empty() { fail Invalid { problems } }
 
+  prove draft.items.values().all_distinct(item => item.id)
+  proof distinct_ids_are_own(draft.items.values())
   Mall { screens: draft.screens.values(), items: draft.items.values() }
 }
 
@@ -46,6 +52,7 @@ type Draft {
   categories: Map<Text, Text> = Map(),
   items: Map<Text, Item> = Map(),
 }
+  claim every id, item in @items { id == key(item.id) }
 
 fn Draft.add_screen(edit self, row: Row) {
   name = new_name(row, "screen", @screens)

@@ -4,7 +4,10 @@ import ./admission { Unplaced, admit_bookings, admit_notices }
 import ./audit { Loop, keeps_rules }
 import ./lineup { Lineup }
 import ./mall { Item, Mall }
-import ./rules { has_its_plays, is_current, is_in_zone, keeps_rivals_apart }
+import ./rules {
+  has_its_plays, have_own_ids, is_current, is_in_zone, is_part_of, keeps_rivals_apart,
+  part_has_own_ids,
+}
 import ./spacing { arrange }
 
 pub type Plan {
@@ -52,10 +55,14 @@ fn ids_of(unplaced: [Unplaced]) -> Set<Text> {
 // `clips` has the names of the files that can be copied. Fails with an `Unplaced` if a required
 // notice can't be shown, since no loop may go out without it.
 pub fn Plan.new(mall: Mall, day: Date, clips: Set<Text>) -> Plan {
+  proved require have_own_ids(mall.items)
   claim if succeeds { result.mall == mall and result.day == day }
 
   var ready = List<Item>(), unplaced = List<Unplaced>()
-  for item in mall.items.filter(each => each.runs_on(day)) {
+  current = mall.items.filter(each => each.runs_on(day))
+  for at, item in current {
+    invariant ready == current[..at].filter(each => clips.has(each.clip))
+
     if clips.has(item.clip) {
       ready.push(item)
     } else if item.kind is :required_notice {
@@ -65,6 +72,7 @@ pub fn Plan.new(mall: Mall, day: Date, clips: Set<Text>) -> Plan {
     }
   }
 
+  proof part_has_own_ids(ready, mall.items)
   var lineups = admit_notices(mall.screens, ready)
   unplaced.append(admit_bookings(edit lineups, ready))
   loops = lineups.map(lineup => finish(lineup))

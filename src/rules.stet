@@ -77,3 +77,25 @@ pub spec fn have_own_ids(items: [Item]) -> Bool {
     items.count_of(a) == 1 and every b in items { a.id != b.id or a == b }
   }
 }
+
+pub spec fn is_part_of(part: [Item], whole: [Item]) -> Bool {
+  every item: Item { part.count_of(item) <= whole.count_of(item) }
+}
+
+pub proof fn part_has_own_ids(part: [Item], whole: [Item]) {
+  require is_part_of(part, whole), have_own_ids(whole)
+  claim have_own_ids(part)
+
+  prove every item in part { whole.has(item) } by { prove part.count_of(item) > 0 }
+}
+
+pub proof fn distinct_ids_are_own(items: [Item]) {
+  require items.all_distinct(item => item.id)
+  claim have_own_ids(items)
+
+  if items.last() is some(last) {
+    earlier = items[..items.size - 1]
+    distinct_ids_are_own(earlier)
+    prove items == earlier + [last] and every item in earlier { item.id != last.id }
+  }
+}
