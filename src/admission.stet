@@ -15,26 +15,23 @@ pub data Unplaced { item: Item, obstacle: Obstacle }
 
 pub spec fn items_of(unplaced: [Unplaced]) -> [Item] { unplaced.map(each => each.item) }
 
-// Each screen has been promised those of `offered` that are for its zone and aren't in `left`.
+// The screen has been promised those of `offered` that are for its zone and aren't in `left`.
 // Nothing else has changed.
-pub spec fn have_taken(after: [Lineup], before: [Lineup], offered: [Item], left: [Item]) -> Bool {
-  after.size == before.size and every at, lineup in after {
-    lineup.screen == before[at].screen
-      and lineup.fillers == before[at].fillers
-      and every item: Item {
-        taken = if is_in_zone(item, lineup.screen) {
-          offered.count_of(item) - left.count_of(item)
-        } else {
-          0
-        }
-
-        lineup.promised.count_of(item) == before[at].promised.count_of(item) + taken
-      }
+pub spec fn has_taken(after: Lineup, before: Lineup, offered: [Item], left: [Item]) -> Bool {
+  after.screen == before.screen and after.fillers == before.fillers and every item: Item {
+    gained = after.promised.count_of(item) - before.promised.count_of(item)
+    taken = offered.count_of(item) - left.count_of(item)
+    gained == if is_in_zone(item, after.screen) { taken } else { 0 }
   }
 }
 
+pub spec fn have_taken(after: [Lineup], before: [Lineup], offered: [Item], left: [Item]) -> Bool {
+  after.size == before.size
+    and every at, lineup in after { has_taken(lineup, before[at], offered, left) }
+}
+
 pub spec fn are_uncrowded(lineups: [Lineup]) -> Bool {
-  every lineup in lineups { lineup.crowded_category() is none }
+  every lineup in lineups { lineup.is_uncrowded() }
 }
 
 // Returns a lineup for each screen. Fails with an `Unplaced` if a required notice doesn't fit.
@@ -91,9 +88,7 @@ pub fn admit_notices(screens: [Screen], items: [Item]) -> List<Lineup> {
     every item in lineup.fillers { items.has(item) and is_in_zone(item, lineup.screen) }
   }
 
-  prove every lineup in lineups { lineup.crowded_category() is none } by {
-    notices_crowd_nothing(lineup)
-  }
+  prove every lineup in lineups { lineup.is_uncrowded() } by { notices_crowd_nothing(lineup) }
 
   lineups
 }

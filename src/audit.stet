@@ -7,7 +7,20 @@ import ./rules { are_rivals, has_its_plays, is_current, is_in_zone, keeps_rivals
 // One screen's files, in the order in which it plays them.
 pub data Loop { screen: Screen, plays: List<Item> }
 
-pub fn Loop.length(self) -> Int { @plays.sum(play => play.length) }
+pub spec fn Loop.can_be_measured(self) -> Bool {
+  @plays.sum(play => play.length) <= Int.max_value()
+}
+
+pub fn Loop.length(self) -> Int {
+  proved require @can_be_measured()
+  claim never panics
+
+  prove every at in 0..=@plays.size {
+    0 <= @plays[..at].sum(play => play.length) <= Int.max_value()
+  }
+
+  @plays.sum(play => play.length)
+}
 
 // What the audit has to find of each loop.
 pub spec fn Loop.is_sound(self, items: [Item], day: Date, left_out: Set<Text>) -> Bool {
@@ -25,6 +38,8 @@ pub spec fn is_owed(item: Item, screen: Screen, day: Date, left_out: Set<Text>) 
 
 // `left_out` has the ids of the items that the manager is told weren't placed.
 pub fn keeps_rules(mall: Mall, day: Date, loops: [Loop], left_out: Set<Text>) -> Bool {
+  proved require every made in loops { made.can_be_measured() }
+
   // It lets no bad loop through, and stops no good one.
   claim result
     == (loops.map(made => made.screen) == mall.screens

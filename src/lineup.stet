@@ -61,6 +61,30 @@ pub spec fn plays_within(promised: [Item], category: Text) -> Int {
   promised.sum(item => if is_in_category(item, category) { item.plays } else { 0 })
 }
 
+// The category's shops lack more separators than the optional notices can give in the spare time.
+pub spec fn is_crowded(promised: [Item], fillers: [Item], free: Int, category: Text) -> Bool {
+  lacking = separators_lacking(promised, category)
+  lacking > 0 and not can_spare(fillers, lacking, free)
+}
+
+pub spec fn can_spare(fillers: [Item], count: Int, free: Int) -> Bool {
+  plays = first_plays(fillers, count)
+  plays.size == count and plays.sum(play => play.length) <= free
+}
+
+// The first `count` plays of these notices, or all of them if there are fewer.
+pub spec fn first_plays(fillers: [Item], count: Int) -> [Item] {
+  claim result.size <= max(count, 0)
+
+  last = fillers.last() else return []
+  earlier = first_plays(fillers[..fillers.size - 1], count)
+  earlier + repeated(last, min(last.plays, count - earlier.size))
+}
+
+pub spec fn Lineup.is_uncrowded(self) -> Bool {
+  every category: Text { not is_crowded(@promised, @fillers, @free, category) }
+}
+
 // A category has more shops than there are promised plays to put between them.
 data Shortage { category: Text, plays: Int }
 
@@ -128,7 +152,7 @@ fn Lineup.separators(self, count: Int) -> List<Item>? {
   proved require count >= 0
   claim if result is some(plays) { plays.sum(play => play.length) <= @free }
   claim if result is some(plays) { plays.size == count }
-  claim if count == 0 { result is not none }
+  claim (result is not none) == can_spare(@fillers, count, @free)
   claim if result is some(plays) and have_own_ids(@fillers) { are_drawn_from(plays, @fillers) }
   claim never panics
 
@@ -136,12 +160,16 @@ fn Lineup.separators(self, count: Int) -> List<Item>? {
   for at, filler in @fillers {
     invariant free >= 0 and free + plays.sum(play => play.length) == @free and plays.size <= count
     invariant if have_own_ids(@fillers) { are_drawn_from(plays, @fillers[..at]) }
+    invariant plays == first_plays(@fillers[..at], count)
 
     spec earlier = plays
+    proof later_notices_add_time(@fillers, at + 1, count)
+    prove first_plays(@fillers[..at + 1], count).sum(play => play.length)
+      == earlier.sum(play => play.length) + min(filler.plays, count - earlier.size) * filler.length
     proof if have_own_ids(@fillers) { is_there_once(@fillers, at) }
     for added in 0..min(filler.plays, count - plays.size) {
       invariant free >= 0 and free + plays.sum(play => play.length) == @free
-      invariant plays.size == earlier.size + added
+      invariant plays == earlier + repeated(filler, added)
       invariant every item: Item {
         plays.count_of(item) == earlier.count_of(item) + if item == filler { added } else { 0 }
       }
@@ -157,28 +185,37 @@ fn Lineup.separators(self, count: Int) -> List<Item>? {
 
 // Returns the category whose shops would meet in every order, even with optional notices.
 pub fn Lineup.crowded_category(self) -> Text? {
-  claim if result is some(category) { separators_lacking(@promised, category) > 0 }
+  claim if result is some(category) { is_crowded(@promised, @fillers, @free, category) }
+  claim (result is none) == @is_uncrowded()
   claim never panics
 
   shortage = try @shortage()
+  prove every other: Text {
+    other == shortage.category or separators_lacking(@promised, other) <= 0
+  } by {
+    only_one_is_short(@promised, shortage.category, other)
+  }
+
   if @separators(shortage.plays) is none { shortage.category } else { none }
+}
+
+// Each promise is kept exactly. Only optional notices are added, each up to its own count.
+pub spec fn Lineup.is_played_by(self, plays: [Item]) -> Bool {
+  every item: Item {
+    extra = plays.count_of(item) - @promised.count_of(item) * item.plays
+    0 <= extra <= if @fillers.has(item) { item.plays } else { 0 }
+  }
 }
 
 // Returns every play of the loop, in no useful order, or none if a category is crowded.
 pub fn Lineup.plays(self) -> List<Item>? {
   claim if result is some(plays) { plays.sum(play => play.length) <= @screen.limit }
 
-  // Each promise is kept exactly. Only optional notices are added, each up to its own count.
-  claim if result is some(plays) and have_own_ids(@fillers) {
-    every item: Item {
-      extra = plays.count_of(item) - @promised.count_of(item) * item.plays
-      0 <= extra <= if @fillers.has(item) { item.plays } else { 0 }
-    }
-  }
+  claim if result is some(plays) and have_own_ids(@fillers) { @is_played_by(plays) }
 
   // There are enough plays to keep competitors apart, unless the screen is known to be crowded.
   claim if result is some(plays) and @has_sound_fillers() { has_enough_separators(plays) }
-  claim (result is none) == (@crowded_category() is not none)
+  claim if @is_uncrowded() { result is not none }
   claim never panics
 
   var plays = try @separators(@shortage()?.plays else 0)

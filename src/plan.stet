@@ -1,7 +1,9 @@
 // One day's loops for the whole mall, and what couldn't be placed in them.
+part proofs/plan
+
 import time { Date }
-import ./admission { Unplaced, admit_bookings, admit_notices }
-import ./audit { Loop, keeps_rules }
+import ./admission { Unplaced, admit_bookings, admit_notices, has_taken, items_of }
+import ./audit { Loop, is_owed, keeps_rules }
 import ./lineup { Lineup }
 import ./mall { Item, Mall }
 import ./rules {
@@ -58,10 +60,15 @@ pub fn Plan.new(mall: Mall, day: Date, clips: Set<Text>) -> Plan {
   proved require have_own_ids(mall.items)
   claim if succeeds { result.mall == mall and result.day == day }
 
+  // The audit always passes, and nothing else in planning panics.
+  claim never panics
+
   var ready = List<Item>(), unplaced = List<Unplaced>()
   current = mall.items.filter(each => each.runs_on(day))
   for at, item in current {
     invariant ready == current[..at].filter(each => clips.has(each.clip))
+    invariant items_of(unplaced) == current[..at].filter(each => not clips.has(each.clip))
+    invariant every each in unplaced { each.item.kind is not :required_notice }
 
     if clips.has(item.clip) {
       ready.push(item)
@@ -74,15 +81,47 @@ pub fn Plan.new(mall: Mall, day: Date, clips: Set<Text>) -> Plan {
 
   proof part_has_own_ids(ready, mall.items)
   var lineups = admit_notices(mall.screens, ready)
-  unplaced.append(admit_bookings(edit lineups, ready))
+  spec (with_notices, without_clips) = (lineups, unplaced)
+  refused = admit_bookings(edit lineups, ready)
+  spec refusals = items_of(refused)
+  unplaced.append(refused)
+  prove items_of(unplaced) == items_of(without_clips) + refusals
+  prove is_split(mall.items, day, ready, items_of(without_clips))
+  prove every each in unplaced {
+    mall.items.has(each.item) and each.item.kind is not :required_notice
+  }
+
+  prove every item in mall.items { is_listed(item.id, unplaced) == items_of(unplaced).has(item) }
+  prove every at, lineup in lineups { is_planned(lineup, ready, refusals) } by {
+    notices_and_bookings(with_notices[at], lineup, ready, refusals)
+  }
+
   loops = lineups.map(lineup => finish(lineup))
-  if not keeps_rules(mall, day, loops, ids_of(unplaced)) { panic("a loop failed its audit") }
+  left_out = ids_of(unplaced)
+  prove every at, made in loops { made.is_sound(mall.items, day, left_out) } by {
+    planned_loop_is_sound(
+      made,
+      lineups[at],
+      mall.items,
+      day,
+      ready,
+      items_of(without_clips),
+      refusals,
+      left_out,
+    )
+  }
+
+  prove loops.map(made => made.screen) == mall.screens
+  if not keeps_rules(mall, day, loops, left_out) { panic("a loop failed its audit") }
   Plan { mall, day, loops, unplaced }
 }
 
 fn finish(lineup: Lineup) -> Loop {
+  proved require lineup.has_sound_fillers() and lineup.is_uncrowded()
   claim result.screen == lineup.screen
   claim result.plays.sum(play => play.length) <= lineup.screen.limit
+  claim keeps_rivals_apart(result.plays) and lineup.is_played_by(result.plays)
+  claim never panics
 
   plays = lineup.plays() else panic("a booking that crowds a screen is never accepted")
   arranged = arrange(plays) else panic("a screen that isn't crowded has a safe order")

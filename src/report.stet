@@ -31,6 +31,8 @@ pub fn explain(unplaced: Unplaced) -> Text {
 }
 
 fn describe_loop(plan: Plan, made: Loop) -> Text {
+  proved require made.can_be_measured()
+
   screen = made.screen
   var text =
     "{screen.name} (zone {screen.zone}): {seconds(made.length())} of {seconds(screen.limit)}\n"

@@ -12,11 +12,9 @@ spec fn unused(waiting: [Item], used: Set<Text>) -> [Item] {
 
 proof fn notices_crowd_nothing(lineup: Lineup) {
   require every item in lineup.promised { item.kind is :required_notice }
-  claim lineup.crowded_category() is none
+  claim lineup.is_uncrowded()
 
-  if lineup.crowded_category() is some(category) {
-    prove shops_in(lineup.promised, category).size == 0
-  }
+  prove every category: Text { shops_in(lineup.promised, category).size == 0 }
 }
 
 proof fn notices_for(items: [Item], screen: Screen) {

@@ -82,3 +82,14 @@ proof fn outsiders_spelled_out(items: [Item], category: Text) {
       == if is_in_category(last, category) { 0 } else { last.plays }
   }
 }
+
+proof fn later_notices_add_time(fillers: [Item], used: Int, count: Int) {
+  require 0 <= used <= fillers.size
+  claim first_plays(fillers[..used], count).sum(play => play.length)
+    <= first_plays(fillers, count).sum(play => play.length)
+
+  if used < fillers.size {
+    later_notices_add_time(fillers[..fillers.size - 1], used, count)
+    prove fillers[..fillers.size - 1][..used] == fillers[..used]
+  }
+}
