@@ -1,7 +1,7 @@
 // Shares out the screens' time: required notices first, and then the bookings in order.
 part proofs/admission
 
-import ./lineup { Lineup }
+import ./lineup { Lineup, is_crowded }
 import ./mall { Item, Screen }
 import ./rules { have_own_ids, is_in_zone, is_part_of, part_has_own_ids, shops_in }
 
@@ -12,6 +12,19 @@ pub type Obstacle =
   | crowded(screen: Text, category: Text)
 
 pub data Unplaced { item: Item, obstacle: Obstacle }
+
+// The screen that the obstacle names is one of the item's, and is as the obstacle says.
+pub spec fn stands_in_the_way(obstacle: Obstacle, item: Item, lineups: [Lineup]) -> Bool {
+  any lineup in lineups {
+    left = lineup.free - item.plays * item.length
+    is_in_zone(item, lineup.screen) and match obstacle {
+      :no_clip => false
+      :no_time(screen, free) => screen == lineup.screen.name and free == lineup.free and left < 0
+      :crowded(screen, category) => screen == lineup.screen.name
+        and is_crowded(lineup.promised + [item], lineup.fillers, left, category)
+    }
+  }
+}
 
 pub spec fn items_of(unplaced: [Unplaced]) -> [Item] { unplaced.map(each => each.item) }
 
@@ -34,9 +47,21 @@ pub spec fn are_uncrowded(lineups: [Lineup]) -> Bool {
   every lineup in lineups { lineup.is_uncrowded() }
 }
 
+pub spec fn required_time(items: [Item], screen: Screen) -> Int {
+  items.sum(item => if item.kind is :required_notice and is_in_zone(item, screen) {
+    item.plays * item.length
+  } else {
+    0
+  })
+}
+
 // Returns a lineup for each screen. Fails with an `Unplaced` if a required notice doesn't fit.
 pub fn admit_notices(screens: [Screen], items: [Item]) -> List<Lineup> {
   proved require have_own_ids(items)
+  claim if fails {
+    any screen in screens { required_time(items, screen) > screen.limit }
+  }
+
   claim if succeeds {
     result.map(lineup => lineup.screen) == screens and are_uncrowded(result)
   }
@@ -72,6 +97,15 @@ pub fn admit_notices(screens: [Screen], items: [Item]) -> List<Lineup> {
         and lineup.promised == notices[..at].filter(each => is_in_zone(each, lineup.screen))
     }
 
+    prove every lineup in lineups {
+      if is_in_zone(item, lineup.screen) {
+        required_time(items, lineup.screen)
+          >= lineup.screen.limit - lineup.free + item.plays * item.length
+      }
+    } by {
+      notices_so_far(items, at, lineup.screen)
+    }
+
     if lack_of_time(lineups, item) is some(obstacle) { fail Unplaced { item, obstacle } }
     promise_everywhere(edit lineups, item)
   }
@@ -104,16 +138,27 @@ pub fn admit_bookings(edit lineups: List<Lineup>, items: [Item]) -> List<Unplace
   claim have_taken(lineups, old lineups, bookings, items_of(result))
   claim is_part_of(items_of(result), bookings)
   claim are_uncrowded(lineups)
+
+  // The reason for each refusal still holds at the end, so none of them could be added.
+  claim every refusal in result { stands_in_the_way(refusal.obstacle, refusal.item, lineups) }
+  claim terminates
   claim never panics
 
   var waiting = items.filter(item => item.kind is :booking(_))
   loop {
+    decreases waiting.size
     invariant have_taken(lineups, old lineups, bookings, waiting)
     invariant is_part_of(waiting, bookings) and are_uncrowded(lineups)
 
     tried = waiting.size
     var refused = List<Unplaced>()
     while not waiting.is_empty() {
+      decreases waiting.size
+      invariant refused.size + waiting.size <= tried
+      invariant if refused.size + waiting.size == tried {
+        every refusal in refused { stands_in_the_way(refusal.obstacle, refusal.item, lineups) }
+      }
+
       invariant have_taken(lineups, old lineups, bookings, items_of(refused) + waiting)
       invariant is_part_of(items_of(refused) + waiting, bookings) and are_uncrowded(lineups)
 
@@ -134,7 +179,7 @@ pub fn admit_bookings(edit lineups: List<Lineup>, items: [Item]) -> List<Unplace
 // Puts a booking on all of its screens, or fails with an `Obstacle`. If it needs waiting bookings
 // to keep it from its competitors, those are accepted with it, ahead of their turn.
 fn admit(edit lineups: List<Lineup>, booking: Item, edit waiting: List<Item>) {
-  proved require have_own_ids(waiting)
+  proved require have_own_ids(waiting) and are_uncrowded(lineups)
 
   // A refused booking takes no time on any screen, and costs nobody their place in the queue.
   claim if fails {
@@ -145,6 +190,9 @@ fn admit(edit lineups: List<Lineup>, booking: Item, edit waiting: List<Item>) {
     have_taken(lineups, old lineups, [booking] + old waiting, waiting)
   }
 
+  claim if fails obstacle { stands_in_the_way(obstacle, booking, lineups) }
+  claim waiting.size <= old waiting.size
+  claim terminates
   claim if succeeds { is_part_of(waiting, old waiting) and are_uncrowded(lineups) }
   claim never panics
 
@@ -152,14 +200,24 @@ fn admit(edit lineups: List<Lineup>, booking: Item, edit waiting: List<Item>) {
   var trial = copy lineups, helpers = Set<Text>()
   promise_everywhere(edit trial, booking)
   if first_crowding(trial) is some(first) {
+    prove every at, lineup in trial {
+      lineup.free
+        == lineups[at].free
+          - if is_in_zone(booking, lineup.screen) { booking.plays * booking.length } else { 0 }
+    }
+
+    prove stands_in_the_way(:crowded(first.screen.name, first.category), booking, lineups)
     while first_crowding(trial) is some(crowding) {
+      decreases unused(waiting, helpers).size
       invariant have_taken(trial, lineups, [booking] + waiting, unused(waiting, helpers))
 
       helper = find_helper(trial, crowding, waiting, helpers)
         else fail Obstacle.crowded(first.screen.name, first.category)
       spec left = unused(waiting, helpers)
       promise_everywhere(edit trial, helper)
+      spec used = helpers
       helpers.add(helper.id)
+      proof fewer_are_unused(waiting, used, helpers, helper)
       prove every item: Item {
         unused(waiting, helpers).count_of(item) == left.count_of(item) - Int(item == helper)
       }
@@ -209,6 +267,7 @@ fn would_crowd(lineup: Lineup, item: Item) -> Bool {
 
 fn lack_of_time(lineups: [Lineup], item: Item) -> Obstacle? {
   claim (result is none) == have_time_for(lineups, item)
+  claim if result is some(obstacle) { stands_in_the_way(obstacle, item, lineups) }
 
   full =
     try lineups.first_where(lineup => item.is_for(lineup.screen) and not lineup.has_time_for(item))
@@ -237,6 +296,13 @@ type Crowding { screen: Screen, category: Text }
 
 fn first_crowding(lineups: [Lineup]) -> Crowding? {
   claim (result is none) == are_uncrowded(lineups)
+  claim if result is some(crowding) {
+    any lineup in lineups {
+      lineup.screen == crowding.screen
+        and is_crowded(lineup.promised, lineup.fillers, lineup.free, crowding.category)
+    }
+  }
+
   claim never panics
 
   for lineup in lineups {

@@ -257,6 +257,7 @@ fn top_up(edit plays: List<Item>, fillers: [Item], spare: Int) {
   var free = spare - plays.sum(play => play.length)
   var counts = fillers.map(filler => plays.count(play => play.id == filler.id))
   loop {
+    decreases free
     invariant free >= 0 and free + plays.sum(play => play.length) == spare
     invariant every count in counts { count <= plays.size }
     invariant (old plays).is_prefix_of(plays) and counts.size == fillers.size

@@ -2,7 +2,7 @@
 part proofs/plan
 
 import time { Date }
-import ./admission { Unplaced, admit_bookings, admit_notices, has_taken, items_of }
+import ./admission { Unplaced, admit_bookings, admit_notices, has_taken, items_of, required_time }
 import ./audit { Loop, is_owed, keeps_rules }
 import ./lineup { Lineup }
 import ./mall { Item, Mall }
@@ -60,7 +60,20 @@ pub fn Plan.new(mall: Mall, day: Date, clips: Set<Text>) -> Plan {
   proved require have_own_ids(mall.items)
   claim if succeeds { result.mall == mall and result.day == day }
 
-  // The audit always passes, and nothing else in planning panics.
+  // Only a required notice stops it, by having no clip or by not fitting.
+  spec today = mall.items.filter(item => is_current(item, day))
+  claim if fails {
+    (any item in today { item.kind is :required_notice and not clips.has(item.clip) })
+      or any screen in mall.screens { required_time(today, screen) > screen.limit }
+  }
+
+  // A clip is called missing just when it is.
+  claim if succeeds {
+    every each in result.unplaced { (each.obstacle is :no_clip) == not clips.has(each.item.clip) }
+  }
+
+  // Planning always ends. The audit always passes, and nothing else panics.
+  claim terminates
   claim never panics
 
   var ready = List<Item>(), unplaced = List<Unplaced>()
@@ -68,7 +81,9 @@ pub fn Plan.new(mall: Mall, day: Date, clips: Set<Text>) -> Plan {
   for at, item in current {
     invariant ready == current[..at].filter(each => clips.has(each.clip))
     invariant items_of(unplaced) == current[..at].filter(each => not clips.has(each.clip))
-    invariant every each in unplaced { each.item.kind is not :required_notice }
+    invariant every each in unplaced {
+      each.item.kind is not :required_notice and each.obstacle is :no_clip
+    }
 
     if clips.has(item.clip) {
       ready.push(item)
@@ -80,6 +95,11 @@ pub fn Plan.new(mall: Mall, day: Date, clips: Set<Text>) -> Plan {
   }
 
   proof part_has_own_ids(ready, mall.items)
+  prove current == today
+  prove every screen in mall.screens {
+    required_time(ready, screen) <= required_time(today, screen)
+  }
+
   var lineups = admit_notices(mall.screens, ready)
   spec (with_notices, without_clips) = (lineups, unplaced)
   refused = admit_bookings(edit lineups, ready)

@@ -21,3 +21,24 @@ proof fn notices_for(items: [Item], screen: Screen) {
   claim items.filter(item => item.kind is :required_notice).filter(item => is_in_zone(item, screen))
     == items.filter(item => item.kind is :required_notice and is_in_zone(item, screen))
 }
+
+proof fn notices_so_far(items: [Item], at: Int, screen: Screen) {
+  spec notices = items.filter(each => each.kind is :required_notice)
+
+  require 0 <= at < notices.size, is_in_zone(notices[at], screen)
+
+  claim required_time(items, screen)
+    >= notices[..at].filter(each => is_in_zone(each, screen)).sum(item => item.plays * item.length)
+      + notices[at].plays * notices[at].length
+
+  prove required_time(items, screen) == required_time(notices, screen)
+  prove required_time(notices[at + 1..], screen) >= 0
+  prove required_time(notices, screen)
+    >= required_time(notices[..at], screen) + notices[at].plays * notices[at].length
+}
+
+proof fn fewer_are_unused(waiting: [Item], before: Set<Text>, after: Set<Text>, helper: Item) {
+  require not before.has(helper.id), after.has(helper.id)
+  require every item in waiting { after.has(item.id) or not before.has(item.id) }
+  claim unused(waiting, after).size + Int(waiting.has(helper)) <= unused(waiting, before).size
+}
