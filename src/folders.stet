@@ -1,6 +1,7 @@
 // Replaces OUT/screens with a folder of numbered copies for each screen. The new folders are built
 // to one side and swapped in whole, so nothing of the old loops can stay behind in them.
 import io
+import ./audit { Loop }
 import ./input { Invalid }
 import ./numbering { file_name }
 import ./plan { Plan }
@@ -11,10 +12,15 @@ const work_name = ".signloop"
 
 pub fn replace_all(plan: Plan, mall: Path, out: Path) {
   // Nothing is removed from a folder that wasn't found to be ours.
-  claim before io.remove_tree(_, _) { take_over returned _ }
+  claim before io.remove_tree(_, _) { take_over(out, mall) returned _ }
 
   // The old loops stay until every copy has been made.
-  claim before install(_, _, _) { copy_clips returned _ and io.sync_tree returned _ }
+  claim before install(ready, _, _) {
+    (any copy_clips(copied, source, filled) returned _ {
+      copied == plan and source == mall and filled == ready
+    }) and io.sync_tree(ready) returned _
+  }
+
   claim if succeeds { install returned _ }
 
   _lock = take_over(out, mall)
@@ -37,6 +43,13 @@ pub fn replace_all(plan: Plan, mall: Path, out: Path) {
 
 // Waits for any other run, and refuses a folder in which the manager's own files could be lost.
 fn take_over(out: Path, mall: Path) -> io.Lock {
+  claim if succeeds { io.is_within(mall, out) returned false }
+  claim if succeeds {
+    any io.list_names(folder) returned names {
+      folder == out and (names.is_empty() or names.has(work_name))
+    }
+  }
+
   if io.is_within(mall, out) {
     fail Invalid { problems: ["the mall's folder can't be inside OUT"] }
   }
@@ -54,15 +67,34 @@ fn take_over(out: Path, mall: Path) -> io.Lock {
   lock
 }
 
+spec fn is_copied(made: Loop, at: Size, mall: Path, draft: Path) -> Bool {
+  io.copy_file(clip_path(mall, made.plays[at].clip), copy_path(draft, made, at)) returned _
+}
+
+fn copy_path(draft: Path, made: Loop, at: Size) -> Path {
+  "{draft}/{made.screen.name}/{file_name(made, at)}"
+}
+
 fn copy_clips(plan: Plan, mall: Path, draft: Path) {
+  claim never uses files except [io.make_folders, io.copy_file]
   claim if succeeds { io.copy_file never failed }
+
+  // Each play is copied from its clip to its numbered name, and nothing else is copied.
+  claim if succeeds {
+    every made in plan.loops {
+      every at in 0..made.plays.size { is_copied(made, at, mall, draft) }
+    }
+  }
+
+  claim if succeeds {
+    io.copy_file.calls.size == plan.loops.sum(made => made.plays.size)
+  }
 
   io.make_folders(draft)
   for made in plan.loops {
-    folder: Path = "{draft}/{made.screen.name}"
-    io.make_folders(folder, durable: false)
+    io.make_folders("{draft}/{made.screen.name}", durable: false)
     for at, play in made.plays {
-      io.copy_file(clip_path(mall, play.clip), "{folder}/{file_name(made, at)}", durable: false)
+      io.copy_file(clip_path(mall, play.clip), copy_path(draft, made, at), durable: false)
     }
   }
 }
