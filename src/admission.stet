@@ -239,10 +239,6 @@ fn find_helper(lineups: [Lineup], crowding: Crowding, waiting: [Item], used: Set
 
   var last_resort: Item? = none
   for item in waiting {
-    invariant if last_resort is some(kept) {
-      waiting.has(kept) and not used.has(kept.id) and have_time_for(lineups, kept)
-    }
-
     can_help = not used.has(item.id)
       and item.is_for(crowding.screen)
       and item.shop()?.category != crowding.category

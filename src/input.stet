@@ -40,7 +40,6 @@ pub fn parse(sheets: Sheets) -> Mall {
   if not problems.is_empty() { fail Invalid { problems } }
 
   prove draft.items.values().all_distinct(item => item.id)
-  proof distinct_ids_are_own(draft.items.values())
   Mall { screens: draft.screens.values(), items: draft.items.values() }
 }
 

@@ -85,8 +85,6 @@ pub spec fn is_part_of(part: [Item], whole: [Item]) -> Bool {
 pub proof fn part_has_own_ids(part: [Item], whole: [Item]) {
   require is_part_of(part, whole), have_own_ids(whole)
   claim have_own_ids(part)
-
-  prove every item in part { whole.has(item) } by { prove part.count_of(item) > 0 }
 }
 
 pub proof fn distinct_ids_are_own(items: [Item]) {
@@ -96,6 +94,5 @@ pub proof fn distinct_ids_are_own(items: [Item]) {
   if items.last() is some(last) {
     earlier = items[..items.size - 1]
     distinct_ids_are_own(earlier)
-    prove items == earlier + [last] and every item in earlier { item.id != last.id }
   }
 }

@@ -48,8 +48,10 @@ pub fn separate(edit slots: [Slot]) -> Bool {
     invariant is_permutation(slots, old slots) and are_well_numbered(slots)
     invariant waiting.has_room_for(slots) and waiting.counts(slots[at..])
     invariant every i in 1..at { not slots[i].clashes_with(slots[i - 1]) }
-    invariant at == 0 or fits(slots[at..], slots[at - 1], slots[0], waiting.by_market.size)
     invariant at > 0 or slots == old slots
+
+    // No choice has left a market short, so there's always a next one.
+    invariant at == 0 or fits(slots[at..], slots[at - 1], slots[0], waiting.by_market.size)
 
     proof if at > 0 or has_enough_outsiders(slots) {
       never_stuck(slots, at, waiting.by_market.size)
@@ -74,7 +76,6 @@ fn move_back(edit slots: [Slot], from: Size, to: Size) {
   claim never panics
 
   for at in reverse to..from {
-    invariant is_permutation(slots, old slots) and slots[at] == (old slots)[from]
     invariant every i in 0..slots.size {
       i == at or slots[i] == (old slots)[if at < i <= from { i - 1 } else { i }]
     }
@@ -101,7 +102,6 @@ fn next_choice(slots: [Slot], at: Size, edit waiting: Waiting) -> Size? {
   claim never panics
 
   for index in at..slots.size {
-    invariant waiting.by_market.size == old waiting.by_market.size
     invariant waiting.has_room_for(slots) and waiting.counts(slots[at..])
     invariant every i in at..index { not can_go_next(slots, at, i, waiting.by_market.size) }
 
@@ -129,11 +129,9 @@ fn Waiting.of(slots: [Slot]) -> Waiting {
 
   var waiting = Waiting { total: 0, by_owner: List.filled(slots.size, 0), by_market: [] }
   for at, slot in slots {
-    invariant waiting.by_owner.size == slots.size
     invariant waiting.has_room_for(slots[..at]) and waiting.counts(slots[..at])
 
     proof taking_one(slots[..at + 1], at)
-    prove slots[..at + 1].without(at) == slots[..at]
     waiting.by_market.grow_to(slot.market + 1, MarketCount {})
     prove waiting.counts(slots[..at])
     waiting.add(slot)

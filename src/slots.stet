@@ -50,7 +50,6 @@ pub fn number(plays: [Item]) -> List<Slot> {
   var clips = Map<Text, Size>(), owners = Map<Shop?, Size>(), markets = Map<Market, Size>()
   var slots = List<Slot>()
   for at, item in plays {
-    invariant identical(slots.map(slot => slot.item), plays[..at])
     invariant is_numbering(clips) and is_numbering(owners) and is_numbering(markets)
     invariant clips.size <= at and owners.size <= at and markets.size <= at
     invariant every slot in slots {

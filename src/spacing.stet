@@ -18,11 +18,8 @@ pub fn arrange(plays: [Item]) -> List<Item>? {
 
   numbered = number(plays)
   var order = interleaved(numbered)
-  prove are_well_numbered(order)
-  prove number_their_shops(order) and is_permutation(order.map(slot => slot.item), plays)
   proof if has_enough_separators(plays) { separators_are_outsiders(plays, order) }
   if not separate(edit order) { return none }
-  prove are_well_numbered(order)
   even_out(edit order)
   if order.find_where(slot => slot.item.kind is :required_notice) is some(opening) {
     order.rotate_left(opening)
@@ -110,19 +107,9 @@ fn Change.apply(self, edit order: [Slot]) {
   if @is_swap {
     order.swap(@from, @to)
   } else if @from < @to {
-    for at in @from..@to {
-      invariant is_permutation(order, old order)
-      invariant every i in 0..order.size { order[i] == (old order)[moved_source(@from, at, i)] }
-
-      order.swap(at, at + 1)
-    }
+    for at in @from..@to { order.swap(at, at + 1) }
   } else {
-    for at in reverse @to..@from {
-      invariant is_permutation(order, old order)
-      invariant every i in 0..order.size { order[i] == (old order)[moved_source(@from, at, i)] }
-
-      order.swap(at, at + 1)
-    }
+    for at in reverse @to..@from { order.swap(at, at + 1) }
   }
 }
 

@@ -13,8 +13,6 @@ spec fn unused(waiting: [Item], used: Set<Text>) -> [Item] {
 proof fn notices_crowd_nothing(lineup: Lineup) {
   require every item in lineup.promised { item.kind is :required_notice }
   claim lineup.is_uncrowded()
-
-  prove every category: Text { shops_in(lineup.promised, category).size == 0 }
 }
 
 proof fn notices_for(items: [Item], screen: Screen) {
@@ -32,7 +30,6 @@ proof fn notices_so_far(items: [Item], at: Int, screen: Screen) {
       + notices[at].plays * notices[at].length
 
   prove required_time(items, screen) == required_time(notices, screen)
-  prove required_time(notices[at + 1..], screen) >= 0
   prove required_time(notices, screen)
     >= required_time(notices[..at], screen) + notices[at].plays * notices[at].length
 }

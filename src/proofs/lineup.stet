@@ -22,11 +22,6 @@ spec fn repeated(item: Item, times: Int) -> [Item] {
 proof fn is_there_once(items: [Item], at: Int) {
   require have_own_ids(items), 0 <= at < items.size
   claim not items[..at].has(items[at]) and every i, item in items { i == at or item != items[at] }
-
-  prove items.without(at).count_of(items[at]) == 0
-  prove every i, item in items {
-    i == at or items.without(at)[if i < at { i } else { i - 1 }] == item
-  }
 }
 
 // Each play takes a millisecond or more, so the screen's limit also limits their number.
@@ -41,7 +36,6 @@ proof fn only_one_is_short(items: [Item], short: Text, other: Text) {
   claim other == short or separators_lacking(items, other) <= 0
 
   each_shop_plays(items, short)
-  each_shop_plays(items, other)
   if other != short { categories_are_disjoint(items, short, other) }
 }
 
@@ -62,11 +56,8 @@ proof fn notices_make_up_the_lack(promised: [Item], optional: [Item], category: 
   claim shops_in(plays, category).size
     <= max(1, plays.count(play => not is_in_category(play, category)))
 
-  prove every play in spelled_out(promised) { promised.has(play) } by {
-    prove spelled_out(promised).count_of(play) > 0
-  }
+  prove every play in spelled_out(promised) { promised.has(play) }
 
-  prove every play in plays { play.kind is :optional_notice or promised.has(play) }
   pigeonhole(shops_in(plays, category), name => name, shops_in(promised, category))
   outsiders_spelled_out(promised, category)
   prove optional.count(play => not is_in_category(play, category)) == optional.size
@@ -90,6 +81,5 @@ proof fn later_notices_add_time(fillers: [Item], used: Int, count: Int) {
 
   if used < fillers.size {
     later_notices_add_time(fillers[..fillers.size - 1], used, count)
-    prove fillers[..fillers.size - 1][..used] == fillers[..used]
   }
 }

@@ -53,17 +53,8 @@ proof fn planned_loop_is_sound(
   prove every play in made.plays {
     items.has(play) and is_owed(play, made.screen, day, left_out)
   } by {
-    prove made.plays.count_of(play) > 0
     prove lineup.fillers.has(play) or lineup.promised.count_of(play) > 0
     prove ready.count_of(play) > 0 and items.count_of(play) == 1
     prove refused.count_of(play) == 0 and without_clips.count_of(play) == 0
-  }
-
-  prove every item in items {
-    if is_owed(item, made.screen, day, left_out) { has_its_plays(item, made.plays) }
-  } by {
-    prove refused.count_of(item) == 0 and without_clips.count_of(item) == 0
-    prove ready.count_of(item) == 1
-    prove lineup.promised.count_of(item) == Int(item.kind is not :optional_notice)
   }
 }

@@ -75,14 +75,10 @@ proof fn never_stuck(slots: [Slot], at: Int, markets: Int) {
       any_slot_can_open(slots, market)
     }
 
-    prove slots[0..] == slots
     prove can_go_next(slots, 0, 0, markets)
   } else {
     (rest, last, first) = (slots[at..], slots[at - 1], slots[0])
-    prove are_consistent(rest, last, first)
-    chosen = choice(rest, last, first, markets)
     choice_fits(rest, last, first, markets)
-    prove can_go_next(slots, at, at + chosen, markets)
   }
 }
 
@@ -93,10 +89,6 @@ proof fn any_slot_can_open(slots: [Slot], market: Int) {
   taking_one(slots, 0)
   owners = owners_in(slots, market)
   if owners.size > 0 { prove slots.has(owners[0]) and owners[0].market == market }
-  prove owners.size <= max(1, slots.size - plays_in(slots, market))
-  prove owners_in(slots.without(0), market).size
-    <= plays_in(slots.without(0), market)
-    <= slots.size - 1
 }
 
 spec fn are_consistent(rest: [Slot], last: Slot, first: Slot) -> Bool {
@@ -151,27 +143,21 @@ proof fn choice_fits(rest: [Slot], last: Slot, first: Slot, markets: Int) {
   claim fits(rest.without(at), rest[at], first, markets)
 
   if tight_market(rest, last, first, markets) is some(tight) {
-    prove plays_in(rest, tight) > 0
     choice_in_is_free(rest, last, first, tight)
     prove every market in 0..markets { slack(rest.without(at), rest[at], first, market) >= 0 } by {
       if market != tight { tight_market_goes_next(rest, last, first, at, market) }
     }
   } else if rest.any(slot => slot.owner == last.owner) {
-    prove 0 <= at < rest.size and rest[at].owner == last.owner
     prove every market in 0..markets { slack(rest.without(at), rest[at], first, market) >= 0 } by {
       prove slack(rest, last, first, market) >= Int(market != last.market)
-      owner_carries_on(rest, last, first, at, market)
     }
   } else {
     prove plays_of(rest, last.owner) == 0 and slack(rest, last, first, last.market) >= 0
     prove plays_in(rest, last.market) < rest.size
     if rest.find_where(slot => slot.market != last.market) is some(outsider) {
-      prove plays_in(rest, rest[outsider].market) > 0
-      choice_in_is_free(rest, last, first, rest[outsider].market)
       prove every market in 0..markets {
         slack(rest.without(at), rest[at], first, market) >= 0
       } by {
-        prove slack(rest, last, first, market) >= Int(market != last.market)
         if market != rest[at].market { outsider_follows(rest, last, first, at, market) }
       }
     }
@@ -186,13 +172,10 @@ proof fn choice_in_is_free(rest: [Slot], last: Slot, first: Slot, market: Int) {
   claim 0 <= at < rest.size and rest[at].market == market
   claim slack(rest.without(at), rest[at], first, market) >= slack(rest, last, first, market)
 
-  prove 0 <= at < rest.size and rest[at].market == market
   taking_one(rest, at)
   if rest[at].owner == first.owner {
     owners = owners_in(rest, market)
-    prove every slot in owners { slot.owner == first.owner }
     if owners.size > 1 { prove owners[0].owner != owners[1].owner }
-    prove owners.size <= 1
   }
 }
 
@@ -203,22 +186,8 @@ proof fn tight_market_goes_next(rest: [Slot], last: Slot, first: Slot, at: Int, 
   require slack(rest, last, first, rest[at].market) == 0
   claim slack(rest.without(at), rest[at], first, market) >= 0
 
-  taking_one(rest, at)
-  markets_are_disjoint(rest, market, rest[at].market)
-}
-
-proof fn markets_are_disjoint(slots: [Slot], a: Int, b: Int) {
-  require a != b
-  claim plays_in(slots, a) + plays_in(slots, b) <= slots.size
-}
-
-proof fn owner_carries_on(rest: [Slot], last: Slot, first: Slot, at: Int, market: Int) {
-  require are_consistent(rest, last, first), 0 <= at < rest.size, rest[at].owner == last.owner
-  claim slack(rest.without(at), rest[at], first, market)
-    >= slack(rest, last, first, market) - Int(market != last.market)
-
-  taking_one(rest, at)
-  prove plays_of(rest, last.owner) > 0
+  // Each market's plays are outsiders to the other.
+  prove plays_in(rest, market) + plays_in(rest, rest[at].market) <= rest.size
 }
 
 proof fn outsider_follows(rest: [Slot], last: Slot, first: Slot, at: Int, market: Int) {
@@ -228,7 +197,6 @@ proof fn outsider_follows(rest: [Slot], last: Slot, first: Slot, at: Int, market
   claim slack(rest.without(at), rest[at], first, market) >= 0
 
   taking_one(rest, at)
-  prove plays_in(rest.without(at), market) <= rest.size - 1
 }
 
 // With nothing left to go between them, the last slot fits only if it can meet the first.

@@ -43,15 +43,10 @@ proof fn market_has_outsiders(plays: [Item], order: [Slot], slot: Slot) {
     }
 
     prove every each in order { plays.has(each.item) }
-    prove every each in owners { shops_in(plays, category).has(shop_name(each.item)) }
-    prove owners.all_distinct(each => shop_name(each.item))
     pigeonhole(owners, each => shop_name(each.item), shops_in(plays, category))
     prove order.map(each => each.item).count(play => not is_in_category(play, category))
       == order.size - plays_in(order, slot.market)
-    prove plays.count(play => not is_in_category(play, category))
-      == order.size - plays_in(order, slot.market)
   } else {
-    prove every each in owners { each.owner == slot.owner }
     if owners.size > 1 { prove owners[0].owner != owners[1].owner }
   }
 }
