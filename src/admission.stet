@@ -55,6 +55,18 @@ pub spec fn required_time(items: [Item], screen: Screen) -> Int {
   })
 }
 
+// It has promised its zone's required notices and nothing else, and may fill up with optional ones.
+pub spec fn has_just_notices(lineup: Lineup, items: [Item]) -> Bool {
+  lineup.promised
+      == items.filter(item => item.kind is :required_notice and is_in_zone(item, lineup.screen))
+    and has_fillers_from(lineup, items)
+}
+
+pub spec fn has_fillers_from(lineup: Lineup, items: [Item]) -> Bool {
+  lineup.has_sound_fillers()
+    and every item in lineup.fillers { items.has(item) and is_in_zone(item, lineup.screen) }
+}
+
 // Returns a lineup for each screen. Fails with an `Unplaced` if a required notice doesn't fit.
 pub fn admit_notices(screens: [Screen], items: [Item]) -> List<Lineup> {
   proved require have_own_ids(items)
@@ -67,62 +79,34 @@ pub fn admit_notices(screens: [Screen], items: [Item]) -> List<Lineup> {
   }
 
   claim if succeeds {
-    every lineup in result {
-      lineup.promised
-          == items.filter(item => item.kind is :required_notice and is_in_zone(item, lineup.screen))
-        and lineup.has_sound_fillers()
-        and every item in lineup.fillers { items.has(item) and is_in_zone(item, lineup.screen) }
-    }
+    every lineup in result { has_just_notices(lineup, items) }
   }
 
   claim never panics
 
   fillers = items.filter(item => item.kind is :optional_notice)
   var lineups = screens.map(screen => Lineup(screen, fillers.filter(item => item.is_for(screen))))
-  spec empty = lineups
-  prove every lineup in lineups { lineup.has_sound_fillers() } by {
-    prove is_part_of(lineup.fillers, items)
-    part_has_own_ids(lineup.fillers, items)
-  }
-
-  prove every lineup in lineups {
-    every item in lineup.fillers { items.has(item) and is_in_zone(item, lineup.screen) }
+  prove every lineup in lineups { has_fillers_from(lineup, items) } by {
+    fillers_for(items, lineup)
   }
 
   notices = items.filter(each => each.kind is :required_notice)
   for at, item in notices {
-    invariant lineups.size == empty.size and every i, lineup in lineups {
-      lineup.screen == empty[i].screen
-        and lineup.fillers == empty[i].fillers
+    invariant lineups.size == screens.size and every i, lineup in lineups {
+      lineup.screen == screens[i]
+        and has_fillers_from(lineup, items)
         and lineup.promised == notices[..at].filter(each => is_in_zone(each, lineup.screen))
     }
 
-    prove every lineup in lineups {
-      if is_in_zone(item, lineup.screen) {
-        required_time(items, lineup.screen)
-          >= lineup.screen.limit - lineup.free + item.plays * item.length
-      }
-    } by {
-      notices_so_far(items, at, lineup.screen)
-    }
-
+    proof too_many_notices(items, at, lineups)
     if lack_of_time(lineups, item) is some(obstacle) { fail Unplaced { item, obstacle } }
     promise_everywhere(edit lineups, item)
   }
 
-  prove every lineup in lineups {
-    lineup.promised
-      == items.filter(item => item.kind is :required_notice and is_in_zone(item, lineup.screen))
-  } by {
+  prove every lineup in lineups { has_just_notices(lineup, items) and lineup.is_uncrowded() } by {
     notices_for(items, lineup.screen)
+    notices_crowd_nothing(lineup)
   }
-
-  prove every lineup in lineups { lineup.has_sound_fillers() }
-  prove every lineup in lineups {
-    every item in lineup.fillers { items.has(item) and is_in_zone(item, lineup.screen) }
-  }
-
-  prove every lineup in lineups { lineup.is_uncrowded() } by { notices_crowd_nothing(lineup) }
 
   lineups
 }

@@ -2,7 +2,10 @@
 part proofs/plan
 
 import time { Date }
-import ./admission { Unplaced, admit_bookings, admit_notices, has_taken, items_of, required_time }
+import ./admission {
+  Unplaced, admit_bookings, admit_notices, has_just_notices, has_taken, have_taken, items_of,
+  required_time,
+}
 import ./audit { Loop, is_owed, keeps_rules }
 import ./lineup { Lineup }
 import ./mall { Item, Mall }
@@ -94,44 +97,16 @@ pub fn Plan.new(mall: Mall, day: Date, clips: Set<Text>) -> Plan {
     }
   }
 
-  proof part_has_own_ids(ready, mall.items)
   prove current == today
-  prove every screen in mall.screens {
-    required_time(ready, screen) <= required_time(today, screen)
-  }
-
+  proof ready_is_part_of_today(mall, day, clips)
   var lineups = admit_notices(mall.screens, ready)
   spec (with_notices, without_clips) = (lineups, unplaced)
   refused = admit_bookings(edit lineups, ready)
-  spec refusals = items_of(refused)
+  spec stages = Stages { ready, without_clips, with_notices, refused, lineups }
   unplaced.append(refused)
-  prove items_of(unplaced) == items_of(without_clips) + refusals
-  prove is_split(mall.items, day, ready, items_of(without_clips))
-  prove every each in unplaced {
-    mall.items.has(each.item) and each.item.kind is not :required_notice
-  }
-
-  prove every item in mall.items { is_listed(item.id, unplaced) == items_of(unplaced).has(item) }
-  prove every at, lineup in lineups { is_planned(lineup, ready, refusals) } by {
-    notices_and_bookings(with_notices[at], lineup, ready, refusals)
-  }
-
   loops = lineups.map(lineup => finish(lineup))
   left_out = ids_of(unplaced)
-  prove every at, made in loops { made.is_sound(mall.items, day, left_out) } by {
-    planned_loop_is_sound(
-      made,
-      lineups[at],
-      mall.items,
-      day,
-      ready,
-      items_of(without_clips),
-      refusals,
-      left_out,
-    )
-  }
-
-  prove loops.map(made => made.screen) == mall.screens
+  proof audit_passes(mall, day, stages, loops, left_out)
   if not keeps_rules(mall, day, loops, left_out) { panic("a loop failed its audit") }
   Plan { mall, day, loops, unplaced }
 }

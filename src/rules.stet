@@ -1,5 +1,5 @@
-// The words in which the brief's promises are claimed. None of this runs, and it calls none of the
-// code that it judges.
+// The words in which the brief's promises are claimed and proved. None of this runs, and it calls
+// none of the code that it judges.
 import time { Date }
 import ./mall { Item, Screen }
 

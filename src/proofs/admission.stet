@@ -1,3 +1,4 @@
+// Steps towards the claims on admitting notices and bookings.
 part of admission
 
 spec fn have_time_for(lineups: [Lineup], item: Item) -> Bool {
@@ -18,6 +19,41 @@ proof fn notices_crowd_nothing(lineup: Lineup) {
 proof fn notices_for(items: [Item], screen: Screen) {
   claim items.filter(item => item.kind is :required_notice).filter(item => is_in_zone(item, screen))
     == items.filter(item => item.kind is :required_notice and is_in_zone(item, screen))
+}
+
+proof fn fillers_for(items: [Item], lineup: Lineup) {
+  spec fillers = items.filter(item => item.kind is :optional_notice)
+
+  require have_own_ids(items)
+  require is_permutation(lineup.fillers, fillers.filter(item => is_in_zone(item, lineup.screen)))
+
+  claim has_fillers_from(lineup, items)
+
+  prove is_part_of(lineup.fillers, items)
+  part_has_own_ids(lineup.fillers, items)
+}
+
+// If one notice has no time after the earlier ones, then they can't all fit.
+proof fn too_many_notices(items: [Item], at: Int, lineups: [Lineup]) {
+  spec notices = items.filter(each => each.kind is :required_notice)
+
+  require 0 <= at < notices.size
+  require every lineup in lineups {
+    lineup.promised == notices[..at].filter(each => is_in_zone(each, lineup.screen))
+  }
+
+  claim have_time_for(lineups, notices[at])
+    or any lineup in lineups { required_time(items, lineup.screen) > lineup.screen.limit }
+
+  item = notices[at]
+  prove every lineup in lineups {
+    if is_in_zone(item, lineup.screen) {
+      required_time(items, lineup.screen)
+        >= lineup.screen.limit - lineup.free + item.plays * item.length
+    }
+  } by {
+    notices_so_far(items, at, lineup.screen)
+  }
 }
 
 proof fn notices_so_far(items: [Item], at: Int, screen: Screen) {

@@ -1,3 +1,4 @@
+// Why a lineup's plays have the right counts, and enough separators.
 part of lineup
 
 // Each item, as many times as it plays.

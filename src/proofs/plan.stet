@@ -1,6 +1,80 @@
 // Why the loops that come from the lineups always pass the audit.
 part of plan
 
+// What `Plan.new` has worked out on its way to the loops.
+spec data Stages {
+  ready: List<Item>,
+  without_clips: List<Unplaced>,
+  with_notices: List<Lineup>,
+  refused: List<Unplaced>,
+  lineups: List<Lineup>,
+}
+
+proof fn ready_is_part_of_today(mall: Mall, day: Date, clips: Set<Text>) {
+  spec today = mall.items.filter(item => is_current(item, day))
+  spec ready = today.filter(each => clips.has(each.clip))
+
+  require have_own_ids(mall.items)
+
+  claim have_own_ids(ready)
+  claim is_split(mall.items, day, ready, today.filter(each => not clips.has(each.clip)))
+  claim every screen in mall.screens {
+    required_time(ready, screen) <= required_time(today, screen)
+  }
+
+  part_has_own_ids(ready, mall.items)
+}
+
+proof fn audit_passes(mall: Mall, day: Date, stages: Stages, loops: [Loop], left_out: Set<Text>) {
+  spec (ready, lineups) = (stages.ready, stages.lineups)
+  spec (without_clips, refused) = (items_of(stages.without_clips), items_of(stages.refused))
+  spec bookings = ready.filter(item => item.kind is :booking(_))
+  spec unplaced = stages.without_clips + stages.refused
+
+  require have_own_ids(mall.items), is_split(mall.items, day, ready, without_clips)
+  require every each in stages.without_clips { each.item.kind is not :required_notice }
+  require stages.with_notices.map(lineup => lineup.screen) == mall.screens
+  require every lineup in stages.with_notices { has_just_notices(lineup, ready) }
+  require have_taken(lineups, stages.with_notices, bookings, refused), is_part_of(refused, bookings)
+  require loops.size == lineups.size, every at, made in loops { is_loop_of(made, lineups[at]) }
+  require every id: Text { left_out.has(id) == is_listed(id, unplaced) }
+
+  claim loops.map(made => made.screen) == mall.screens
+  claim every made in loops { made.is_sound(mall.items, day, left_out) }
+  claim every item in mall.items {
+    if left_out.has(item.id) { item.kind is not :required_notice }
+  }
+
+  prove items_of(unplaced) == without_clips + refused
+  prove every each in unplaced {
+    mall.items.has(each.item) and each.item.kind is not :required_notice
+  } by {
+    prove (without_clips + refused).count_of(each.item) > 0
+  }
+
+  prove every item in mall.items { left_out.has(item.id) == (without_clips + refused).has(item) }
+  prove every at, made in loops { made.is_sound(mall.items, day, left_out) } by {
+    notices_and_bookings(stages.with_notices[at], lineups[at], ready, refused)
+    planned_loop_is_sound(
+      made,
+      lineups[at],
+      mall.items,
+      day,
+      ready,
+      without_clips,
+      refused,
+      left_out,
+    )
+  }
+}
+
+spec fn is_loop_of(made: Loop, lineup: Lineup) -> Bool {
+  made.screen == lineup.screen
+    and made.plays.sum(play => play.length) <= made.screen.limit
+    and keeps_rivals_apart(made.plays)
+    and lineup.is_played_by(made.plays)
+}
+
 // Each current item is either ready or without its clip.
 spec fn is_split(items: [Item], day: Date, ready: [Item], without_clips: [Item]) -> Bool {
   every item: Item {
@@ -23,10 +97,7 @@ spec fn is_planned(lineup: Lineup, ready: [Item], refused: [Item]) -> Bool {
 proof fn notices_and_bookings(before: Lineup, after: Lineup, ready: [Item], refused: [Item]) {
   spec bookings = ready.filter(item => item.kind is :booking(_))
 
-  require before.promised
-    == ready.filter(item => item.kind is :required_notice and is_in_zone(item, before.screen))
-  require before.has_sound_fillers(),
-    every item in before.fillers { ready.has(item) and is_in_zone(item, before.screen) }
+  require has_just_notices(before, ready)
   require has_taken(after, before, bookings, refused), is_part_of(refused, bookings)
 
   claim is_planned(after, ready, refused)

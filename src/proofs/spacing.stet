@@ -1,3 +1,4 @@
+// Steps towards the claims on `arrange`.
 part of spacing
 
 // Where the play that the change leaves at `at` came from.
