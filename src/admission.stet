@@ -1,9 +1,15 @@
 // Shares out the screens' time: required notices first, and then the bookings in order.
-part proofs/admission
+part proofs/admission, proofs/refusals
 
-import ./lineup { Lineup, is_crowded }
+import ./lineup {
+  Lineup, are_drawn_from, first_plays, is_crowded, is_shortest_first, outsiders_spelled_out,
+  repeated, separators_lacking, spelled_out,
+}
 import ./mall { Item, Screen }
-import ./rules { have_own_ids, is_in_zone, is_part_of, part_has_own_ids, shops_in }
+import ./rules {
+  are_rivals, have_own_ids, is_in_category, is_in_zone, is_part_of, keeps_rivals_apart,
+  part_has_own_ids, shops_in,
+}
 
 // Why an item can't be added. `free` is in milliseconds.
 pub type Obstacle =
@@ -16,13 +22,46 @@ pub data Unplaced { item: Item, obstacle: Obstacle }
 // The screen that the obstacle names is one of the item's, and is as the obstacle says.
 pub spec fn stands_in_the_way(obstacle: Obstacle, item: Item, lineups: [Lineup]) -> Bool {
   any lineup in lineups {
-    left = lineup.free - item.plays * item.length
-    is_in_zone(item, lineup.screen) and match obstacle {
-      :no_clip => false
-      :no_time(screen, free) => screen == lineup.screen.name and free == lineup.free and left < 0
-      :crowded(screen, category) => screen == lineup.screen.name
-        and is_crowded(lineup.promised + [item], lineup.fillers, left, category)
-    }
+    is_in_zone(item, lineup.screen) and blocks(obstacle, item, lineup)
+  }
+}
+
+spec fn blocks(obstacle: Obstacle, item: Item, lineup: Lineup) -> Bool {
+  left = lineup.free - item.plays * item.length
+  match obstacle {
+    :no_clip => false
+    :no_time(screen, free) => screen == lineup.screen.name and free == lineup.free and left < 0
+    :crowded(screen, category) => screen == lineup.screen.name
+      and is_crowded(lineup.promised + [item], lineup.fillers, left, category)
+  }
+}
+
+// A blocked booking really can't be added. Whichever optional plays are chosen, and in whatever
+// order, the loop would be too long or would put competitors together.
+pub proof fn no_loop_gets_past(
+  obstacle: Obstacle,
+  item: Item,
+  lineup: Lineup,
+  optional: [Item],
+  order: [Item],
+) {
+  require blocks(obstacle, item, lineup), lineup.has_sound_fillers()
+  require are_drawn_from(optional, lineup.fillers)
+  require is_permutation(order, optional + spelled_out(lineup.promised + [item]))
+  claim order.sum(play => play.length) > lineup.screen.limit or not keeps_rivals_apart(order)
+
+  left = lineup.free - item.plays * item.length
+  spent = optional.sum(play => play.length)
+  prove spent >= 0 and order.sum(play => play.length) == lineup.screen.limit - left + spent
+  if obstacle is :crowded(_, category) and spent <= left and keeps_rivals_apart(order) {
+    lacking = separators_lacking(lineup.promised + [item], category)
+    safe_order_makes_up_the_lack(lineup.promised + [item], optional, order, category)
+    first_plays_are_quickest(
+      lineup.fillers,
+      optional,
+      lacking,
+      lineup.fillers.last()?.length else 0,
+    )
   }
 }
 
@@ -63,8 +102,10 @@ pub spec fn has_just_notices(lineup: Lineup, items: [Item]) -> Bool {
 }
 
 pub spec fn has_fillers_from(lineup: Lineup, items: [Item]) -> Bool {
-  lineup.has_sound_fillers()
-    and every item in lineup.fillers { items.has(item) and is_in_zone(item, lineup.screen) }
+  lineup.has_sound_fillers() and every item: Item {
+    lineup.fillers.has(item)
+      == (items.has(item) and item.kind is :optional_notice and is_in_zone(item, lineup.screen))
+  }
 }
 
 // Returns a lineup for each screen. Fails with an `Unplaced` if a required notice doesn't fit.

@@ -15,6 +15,13 @@ pub type Lineup {
 }
   // Time is never sold twice.
   claim @free >= 0 and @free + @promised.sum(item => item.plays * item.length) == @screen.limit
+  claim is_shortest_first(@fillers)
+
+pub spec fn is_shortest_first(items: [Item]) -> Bool {
+  every j in 0..items.size {
+    every i in 0..j { items[i].length <= items[j].length }
+  }
+}
 
 pub fn Lineup.new(screen: Screen, fillers: [Item]) -> Lineup {
   claim result.screen == screen and result.promised.is_empty()
@@ -141,7 +148,7 @@ fn Lineup.shortage(self) -> Shortage? {
 }
 
 // Each play is one of the notices, and none has more than its row allows.
-spec fn are_drawn_from(plays: [Item], fillers: [Item]) -> Bool {
+pub spec fn are_drawn_from(plays: [Item], fillers: [Item]) -> Bool {
   every item: Item {
     plays.count_of(item) <= if fillers.has(item) { item.plays } else { 0 }
   }

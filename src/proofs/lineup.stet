@@ -2,7 +2,7 @@
 part of lineup
 
 // Each item, as many times as it plays.
-spec fn spelled_out(items: [Item]) -> [Item] {
+pub spec fn spelled_out(items: [Item]) -> [Item] {
   claim result.sum(play => play.length) == items.sum(item => item.plays * item.length)
   claim every item: Item { result.count_of(item) == items.count_of(item) * item.plays }
 
@@ -10,7 +10,7 @@ spec fn spelled_out(items: [Item]) -> [Item] {
   spelled_out(items[..items.size - 1]) + repeated(last, last.plays)
 }
 
-spec fn repeated(item: Item, times: Int) -> [Item] {
+pub spec fn repeated(item: Item, times: Int) -> [Item] {
   claim result.size == max(times, 0) and every play in result { play == item }
   claim result.sum(play => play.length) == result.size * item.length
   claim every other: Item {
@@ -64,7 +64,7 @@ proof fn notices_make_up_the_lack(promised: [Item], optional: [Item], category: 
   prove optional.count(play => not is_in_category(play, category)) == optional.size
 }
 
-proof fn outsiders_spelled_out(items: [Item], category: Text) {
+pub proof fn outsiders_spelled_out(items: [Item], category: Text) {
   claim spelled_out(items).count(play => not is_in_category(play, category))
     == items.sum(item => item.plays) - plays_within(items, category)
 
