@@ -3,7 +3,7 @@ part proofs/admission, proofs/refusals
 
 import ./lineup {
   Lineup, are_drawn_from, first_plays, is_crowded, is_shortest_first, outsiders_spelled_out,
-  repeated, separators_lacking, spelled_out,
+  separators_lacking, spelled_out,
 }
 import ./mall { Item, Screen }
 import ./rules {

@@ -1,6 +1,6 @@
 // Turns the manager's four sheets into a Mall.
 import ./mall { Item, Kind, Mall, Screen, Shop }
-import ./rules { distinct_ids_are_own, have_own_ids }
+import ./rules { have_own_ids }
 import ./sheet { Mistake, Row, key, read_rows }
 
 pub data Sheets { screens: Text, shops: Text, notices: Text, bookings: Text }
@@ -39,7 +39,6 @@ pub fn parse(sheets: Sheets) -> Mall {
   )
   if not problems.is_empty() { fail Invalid { problems } }
 
-  prove draft.items.values().all_distinct(item => item.id)
   Mall { screens: draft.screens.values(), items: draft.items.values() }
 }
 

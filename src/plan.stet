@@ -3,8 +3,7 @@ part proofs/plan
 
 import time { Date }
 import ./admission {
-  Unplaced, admit_bookings, admit_notices, has_just_notices, has_taken, have_taken, items_of,
-  required_time,
+  Unplaced, admit_bookings, admit_notices, has_just_notices, have_taken, items_of, required_time,
 }
 import ./audit { Loop, is_owed, keeps_rules }
 import ./lineup { Lineup }

@@ -86,13 +86,3 @@ pub proof fn part_has_own_ids(part: [Item], whole: [Item]) {
   require is_part_of(part, whole), have_own_ids(whole)
   claim have_own_ids(part)
 }
-
-pub proof fn distinct_ids_are_own(items: [Item]) {
-  require items.all_distinct(item => item.id)
-  claim have_own_ids(items)
-
-  if items.last() is some(last) {
-    earlier = items[..items.size - 1]
-    distinct_ids_are_own(earlier)
-  }
-}

@@ -30,7 +30,6 @@ proof fn fillers_for(items: [Item], lineup: Lineup) {
   claim has_fillers_from(lineup, items)
 
   prove is_part_of(lineup.fillers, items)
-  part_has_own_ids(lineup.fillers, items)
 }
 
 // If one notice has no time after the earlier ones, then they can't all fit.

@@ -10,7 +10,7 @@ pub spec fn spelled_out(items: [Item]) -> [Item] {
   spelled_out(items[..items.size - 1]) + repeated(last, last.plays)
 }
 
-pub spec fn repeated(item: Item, times: Int) -> [Item] {
+spec fn repeated(item: Item, times: Int) -> [Item] {
   claim result.size == max(times, 0) and every play in result { play == item }
   claim result.sum(play => play.length) == result.size * item.length
   claim every other: Item {

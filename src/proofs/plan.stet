@@ -45,16 +45,12 @@ proof fn audit_passes(mall: Mall, day: Date, stages: Stages, loops: [Loop], left
     if left_out.has(item.id) { item.kind is not :required_notice }
   }
 
-  prove items_of(unplaced) == without_clips + refused
   prove every each in unplaced {
     mall.items.has(each.item) and each.item.kind is not :required_notice
-  } by {
-    prove (without_clips + refused).count_of(each.item) > 0
   }
 
   prove every item in mall.items { left_out.has(item.id) == (without_clips + refused).has(item) }
   prove every at, made in loops { made.is_sound(mall.items, day, left_out) } by {
-    notices_and_bookings(stages.with_notices[at], lineups[at], ready, refused)
     planned_loop_is_sound(
       made,
       lineups[at],
@@ -94,15 +90,6 @@ spec fn is_planned(lineup: Lineup, ready: [Item], refused: [Item]) -> Bool {
     }
 }
 
-proof fn notices_and_bookings(before: Lineup, after: Lineup, ready: [Item], refused: [Item]) {
-  spec bookings = ready.filter(item => item.kind is :booking(_))
-
-  require has_just_notices(before, ready)
-  require has_taken(after, before, bookings, refused), is_part_of(refused, bookings)
-
-  claim is_planned(after, ready, refused)
-}
-
 proof fn planned_loop_is_sound(
   made: Loop,
   lineup: Lineup,
@@ -126,6 +113,5 @@ proof fn planned_loop_is_sound(
   } by {
     prove lineup.fillers.has(play) or lineup.promised.count_of(play) > 0
     prove ready.count_of(play) > 0 and items.count_of(play) == 1
-    prove refused.count_of(play) == 0 and without_clips.count_of(play) == 0
   }
 }

@@ -37,11 +37,6 @@ proof fn each_run_needs_a_separator(plays: [Item], category: Text) {
   if plays.size > 1 {
     earlier = plays[..plays.size - 1]
     each_run_needs_a_separator(earlier, category)
-    prove earlier.has(first)
-      and earlier.has(plays[plays.size - 2])
-      and not are_rivals(plays[plays.size - 2], last)
-    prove outsiders(plays, category)
-      == outsiders(earlier, category) + Int(not is_in_category(last, category))
   }
 }
 
@@ -62,19 +57,13 @@ proof fn first_plays_are_quickest(fillers: [Item], chosen: [Item], count: Int, l
 
   earlier = fillers[..fillers.size - 1]
   others = chosen.filter(play => play != last)
-  prove fillers == earlier + [last]
-  prove are_drawn_from(others, earlier)
   first_plays_are_quickest(earlier, others, count, last.length)
   without_one_item(chosen, last)
   so_far = first_plays(earlier, count)
   added = min(last.plays, count - so_far.size)
-  prove first.size == so_far.size + added
   prove first.sum(play => play.length) == so_far.sum(play => play.length) + added * last.length
   prove max(0, so_far.size - others.size) + added
     <= chosen.count_of(last) + max(0, first.size - chosen.size)
-  prove (max(0, so_far.size - others.size) + added) * last.length
-    <= (chosen.count_of(last) + max(0, first.size - chosen.size)) * last.length
-  prove max(0, first.size - chosen.size) * last.length <= max(0, first.size - chosen.size) * longest
 }
 
 proof fn without_one_item(plays: [Item], item: Item) {

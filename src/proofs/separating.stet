@@ -74,8 +74,6 @@ proof fn never_stuck(slots: [Slot], at: Int, markets: Int) {
     } by {
       any_slot_can_open(slots, market)
     }
-
-    prove can_go_next(slots, 0, 0, markets)
   } else {
     (rest, last, first) = (slots[at..], slots[at - 1], slots[0])
     choice_fits(rest, last, first, markets)
@@ -152,8 +150,6 @@ proof fn choice_fits(rest: [Slot], last: Slot, first: Slot, markets: Int) {
       prove slack(rest, last, first, market) >= Int(market != last.market)
     }
   } else {
-    prove plays_of(rest, last.owner) == 0 and slack(rest, last, first, last.market) >= 0
-    prove plays_in(rest, last.market) < rest.size
     if rest.find_where(slot => slot.market != last.market) is some(outsider) {
       prove every market in 0..markets {
         slack(rest.without(at), rest[at], first, market) >= 0
