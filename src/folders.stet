@@ -11,8 +11,9 @@ import ./source { clip_path }
 const work_name = ".signloop"
 
 pub fn replace_all(plan: Plan, mall: Path, out: Path) {
-  // Nothing is removed from a folder that wasn't found to be ours.
+  // Nothing is removed from or copied to a folder that wasn't found to be ours.
   claim before io.remove_tree(_, _) { take_over(out, mall) returned _ }
+  claim before copy_clips(_, _, _) { take_over(out, mall) returned _ }
 
   // The old loops stay until every copy has been made.
   claim before install(ready, _, _) {
