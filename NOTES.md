@@ -30,8 +30,8 @@
   that job in their place.
 - The shortest optional notices do any separating. Then each turn at the spare time goes to the one
   with the fewest plays that still fits. A tie goes to the shorter, and then to the earlier row.
-- A booking or an optional notice whose clip is missing or empty isn't placed. A required notice
-  like that stops the run, as does one that doesn't fit.
+- A booking or an optional notice whose clip is missing, empty or not a plain file isn't placed. A
+  required notice like that stops the run, as does one that doesn't fit.
 - A mistake in any row stops the run, even in an expired one. So does a clip that can't be read, or
   that's a link out of the mall's folder.
 - Names and ids match whatever their case, spaces or character width. A clip's name has to be exact.
@@ -39,4 +39,5 @@
 - Seconds have at most three decimals. Rows that share a clip on some day have to agree on them.
 - A screen's or a clip's name can't have a character that FAT forbids, or end in a dot.
 - A screen with nothing to play gets an empty folder. One that leaves screens.csv loses its folder.
+- The mall's folder can't be OUT or lie below it. OUT may lie below the mall's folder.
 - `prepare` refuses a past day. For a future day, it still replaces the folders at once.

@@ -58,23 +58,44 @@ Required notices get their time first. Bookings follow from the top of the sheet
 its screens or on none. Optional notices share what's left, each up to its `plays`.
 
 ## What's proved, checked and tested
-**Proved,** of the sheets as they were read:
+**Proved of every plan,** for the sheets as they were read (src/plan.stet, in the words of
+src/rules.stet):
+- Each of the day's bookings plays exactly its count on every screen of its zones, or else it plays
+  nowhere and is on the list of what wasn't placed. A required notice is never on that list, and an
+  optional one never plays more than its count.
 - No loop is longer than its screen's limit.
-- Putting a loop in order never adds or drops a play.
-- The date rule includes a booking's first and last day, and no day outside them. `prepare` never
-  writes loops for a day before the one that it takes for today.
-- `preview` writes no files. `prepare` only swaps in new folders if no copy has failed, and removes
-  nothing until OUT has passed its check.
-
-**Checked on every run,** before anything is shown or copied:
-- Each accepted booking and required notice has exactly its plays on each of its screens.
 - Competitors are never neighbors, even from the last file to the first.
-- Nothing plays that's out of date, refused or for another zone.
+- Nothing plays that has expired, hasn't started or is for another zone.
+- Planning always ends, and never panics. It only gives up if a required notice has no clip, or if
+  the required notices don't fit. Running out of memory isn't covered, and a loop of billions of
+  plays would do that.
+
+**Proved of the step that accepts bookings** (src/admission.stet):
+- The reason for each refusal is true once all the others have been placed. With that booking added,
+  the screen that's named has no loop within its limit that keeps competitors apart, whichever
+  optional notices it plays. That these reasons reach the manager unchanged is only tested.
+
+**Proved of the files** (src/folders.stet and src/main.stet):
+- `preview` writes no files. `prepare` never writes loops for a day before the one that it takes for
+  today.
+- `prepare` copies no clip and clears no folder until it has found that the mall isn't inside OUT,
+  and that OUT is empty or has its mark.
+- It only swaps in new folders once it has made one copy for each play, from that play's clip, with
+  no failure. The proof stops at the calls that copy. The paths that they're given, the swap itself
+  and what ends up on the disk are only tested.
+
+**Checked on every run** as well: before anything is shown or copied, a separate audit tests the
+counts, lengths, competitors, dates and zones. It's proved that it always passes.
 
 **Only tested:**
-- Reading the sheets, finding today's date, the preview's text and the check of OUT.
-- That the copies match the loops, and their names sort in order.
-- That all bookings are accepted if they all fit, and no refused one could be added.
+- Reading the sheets, finding today's date and which clips are there, and the preview's text.
+- Who gets in when not everyone can: sheet order, the choice of separators, and how optional notices
+  share the spare time. Also that all bookings are accepted if they all fit. These are compared with
+  a slow model, on small random malls with up to two screens in a zone.
+- That the folders match the preview and that model, and their names sort in order.
+- That a link can't hide a mall inside OUT, or bring in a file from outside the mall's folder.
 - That after a kill, a power cut, a full disk or two runs at once, the loops are all old or all new.
   On a disk that can't swap folders, a crash may leave none until the next run.
 - Spacing. It's the best that a short search finds, and not always the best there is.
+
+The longer proofs are in src/proofs/. To read a module without them, run `stet doc FILE --code`.
