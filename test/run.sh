@@ -63,6 +63,21 @@ expect_exit 2 "$PROGRAM" prepare shortcut cards --date 2999-02-01
 expect_text err "can't be inside OUT"
 diff -r mall cards/screens/mall
 
+# Nor does it hide that just the clips are.
+cp -R mall linked
+expect_exit 0 "$PROGRAM" prepare linked linked/cards --date 2999-02-01
+mv linked/clips linked/cards/screens/masters
+ln -s cards/screens/masters linked/clips
+expect_exit 2 "$PROGRAM" prepare linked linked/cards --date 2999-02-01
+diff -r mall/clips linked/cards/screens/masters
+
+# A link to a player's own folder isn't quietly cut, which would leave its expired clips playing.
+expect_exit 0 "$PROGRAM" prepare mall shared --date 2999-02-01
+mv shared/screens/改札 player
+ln -s ../../player shared/screens/改札
+expect_exit 2 "$PROGRAM" prepare mall shared --date 2999-03-01
+expect_text err 'OUT/screens/改札 is a link'
+
 # Only a plain file is a clip. A real folder has a size, so it can't pass for an empty file.
 for make in mkdir mkfifo; do
   rm -r mall/clips/tora.mp4
