@@ -1,5 +1,6 @@
 // Replaces OUT/screens with a folder of numbered copies for each screen. The new folders are built
 // to one side and swapped in whole, so nothing of the old loops can stay behind in them.
+import file_details
 import io
 import ./audit { Loop }
 import ./input { Invalid }
@@ -25,6 +26,11 @@ pub fn replace_all(plan: Plan, mall: Path, out: Path) {
   claim if succeeds { install returned _ }
 
   _lock = take_over(out, mall)
+  refuse_link("{out}/screens", "screens")
+  for made in plan.loops {
+    refuse_link("{out}/screens/{made.screen.name}", "screens/{made.screen.name}")
+  }
+
   draft: Path = "{out}/{work_name}/new"
   retired: Path = "{out}/{work_name}/old"
   io.remove_tree(draft)  // A run that was interrupted may have left either of these.
@@ -51,10 +57,7 @@ fn take_over(out: Path, mall: Path) -> io.Lock {
     }
   }
 
-  if io.is_within(mall, out) {
-    fail Invalid { problems: ["the mall's folder can't be inside OUT"] }
-  }
-
+  refuse_overlap(mall, out)
   io.make_folders(out)
   lock = io.lock("{out}/")
   names = io.list_names(out)
@@ -64,8 +67,31 @@ fn take_over(out: Path, mall: Path) -> io.Lock {
     }
   }
 
+  refuse_link("{out}/{work_name}", work_name)
   io.make_folders("{out}/{work_name}")
   lock
+}
+
+fn refuse_overlap(mall: Path, out: Path) {
+  if io.is_within(mall, out) {
+    fail Invalid { problems: ["the mall's folder can't be inside OUT"] }
+  }
+
+  if source.inputs(mall).any(path => io.is_within(path, out)) {
+    fail Invalid { problems: ["the mall's sheets and clips can't be linked into OUT"] }
+  }
+
+  // A clip may be a link, but only to somewhere else in clips/.
+  if io.is_within(out, "{mall}/clips") {
+    fail Invalid { problems: ["OUT can't be inside the mall's clips"] }
+  }
+}
+
+// To follow a link could clear someone's files. To replace it would leave old loops where it led.
+fn refuse_link(path: Path, name: Str) {
+  if file_details.metadata(path, follow: false)?.kind == :link {
+    fail Invalid { problems: ["OUT/{name} is a link, and has to be a real folder"] }
+  }
 }
 
 spec fn is_copied(made: Loop, at: Size, mall: Path, draft: Path) -> Bool {

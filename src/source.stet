@@ -12,6 +12,13 @@ pub fn read_mall(folder: Path) -> Mall {
   })
 }
 
+// All that's read from the mall's folder. Any of these may be a link.
+pub fn inputs(folder: Path) -> List<Path> {
+  ["screens.csv", "shops.csv", "notices.csv", "bookings.csv", "clips"].map(
+    name => "{folder}/{name}"
+  )
+}
+
 // Japanese Excel's plain CSV is Shift JIS.
 fn read_sheet(folder: Path, name: Str) -> Text {
   io.read_text("{folder}/{name}") catch io.Error { reason: :not_utf8, .. } {
