@@ -1,5 +1,6 @@
 // These tests run the real main on a simulated machine.
 import random
+import sim
 import server/scenarios {
   CommandResult, check_concurrent, main_host, move_clock, read_file, remove_file, run_command,
   write_file,
@@ -377,4 +378,20 @@ test "whatever fails, the loops are all old or all new, and another run finishes
 test "two runs at once act as if one ran after the other" with scenarios {
   set_time_limit(120s)
   with_mall(() => check_concurrent("prepare mall out", prepare_february))
+}
+
+test "a run that was held up doesn't bring back a cancelled booking" with scenarios {
+  with_mall(() => {
+    _ = sim.pause_at_file_operation(
+      20,
+      1m,
+      () => run_command("prepare mall out"),
+      _ => {
+        write_file("mall/bookings.csv", bookings.lines()[0])
+        expect run_command("prepare mall out").exit_code == 0
+      },
+    )
+
+    expect files_in("out/screens") == loops_in_february
+  })
 }
