@@ -57,6 +57,9 @@ fn preview(folder: Path, day: Date) -> Exit {
 fn prepare(folder: Path, out: Path, day: Date, today: Date) -> Exit {
   claim before folders.replace_all(made, _, _) { made.day >= today }
 
+  // The sheets are read in this run's turn, so it can't undo a run that read newer ones.
+  claim before source.read_mall(_) { io.lock returned _ }
+
   if day < today {
     fail Invalid { problems: ["{day} is over in Tokyo, so its clips may have expired"] }
   }

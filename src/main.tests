@@ -395,3 +395,37 @@ test "a run that was held up doesn't bring back a cancelled booking" with scenar
     expect files_in("out/screens") == loops_in_february
   })
 }
+
+test "wherever a run is held up, it never undoes a later one" with scenarios {
+  set_time_limit(120s)
+  change = each("the sheet", "the day")
+  operation = each(1..=last_operation)
+  with_mall(() => {
+    (_, later) = hold_up_prepare(operation, () => {
+      if change == "the day" {
+        move_clock(24h * 17)
+      } else {
+        write_file("mall/bookings.csv", bookings.lines()[0])
+      }
+
+      expect run_command("prepare mall out").exit_code == 0
+    })
+
+    if operation == last_operation { expect not later }
+    expect files_in("out/screens") == if later { loops_in_february } else { loops_on_15th }
+  })
+}
+
+// More file operations than a run of `prepare` makes.
+const last_operation = 200
+
+// Holds `prepare` up before one of its file operations, and returns whether it got that far.
+fn hold_up_prepare(operation: Int, meanwhile: concurrent fn()) -> (CommandResult, Bool) {
+  (result, held) = sim.pause_at_file_operation(
+    operation,
+    10s,
+    () => run_command("prepare mall out"),
+    _ => meanwhile(),
+  )
+  (result, held is not none)
+}
