@@ -43,4 +43,6 @@
   the mall's folder, but not in `clips/`.
 - `prepare` stops if `OUT/screens`, a screen's folder or `OUT/.signloop` is a link. Any other link
   among the old loops is removed, and not followed.
+- Runs of `prepare` on one OUT take turns, and each reads the date and the sheets when its turn comes.
+  So a new OUT is made, with no loops, even if the sheets are then refused.
 - `prepare` refuses a past day. For a future day, it still replaces the folders at once.

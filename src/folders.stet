@@ -11,11 +11,8 @@ import ./source { clip_path }
 // The folder for work in progress. It also marks OUT as ours to change.
 const work_name = ".signloop"
 
+// The caller holds the lock from `take_over`.
 pub fn replace_all(plan: Plan, mall: Path, out: Path) {
-  // Nothing is removed from or copied to a folder that wasn't found to be ours.
-  claim before io.remove_tree(_, _) { take_over(out, mall) returned _ }
-  claim before copy_clips(_, _, _) { take_over(out, mall) returned _ }
-
   // The old loops stay until every copy has been made.
   claim before install(ready, _, _) {
     (any copy_clips(copied, source, filled) returned _ {
@@ -25,7 +22,6 @@ pub fn replace_all(plan: Plan, mall: Path, out: Path) {
 
   claim if succeeds { install returned _ }
 
-  _lock = take_over(out, mall)
   refuse_link("{out}/screens", "screens")
   for made in plan.loops {
     refuse_link("{out}/screens/{made.screen.name}", "screens/{made.screen.name}")
@@ -49,7 +45,8 @@ pub fn replace_all(plan: Plan, mall: Path, out: Path) {
 }
 
 // Waits for any other run, and refuses a folder in which the manager's own files could be lost.
-fn take_over(out: Path, mall: Path) -> io.Lock {
+pub fn take_over(out: Path, mall: Path) -> io.Lock {
+  claim never uses files except [files.read, io.make_folders, io.lock]
   claim if succeeds { io.is_within(mall, out) returned false }
   claim if succeeds {
     any io.list_names(folder) returned names {
@@ -57,7 +54,8 @@ fn take_over(out: Path, mall: Path) -> io.Lock {
     }
   }
 
-  refuse_overlap(mall, out)
+  // A path that can't be followed is a fault of the input, and not of the writing.
+  refuse_overlap(mall, out) catch io.Error(e) { fail Invalid { problems: [e.unquoted()] } }
   io.make_folders(out)
   lock = io.lock("{out}/")
   names = io.list_names(out)

@@ -10,7 +10,10 @@ import ./plan { Plan }
 import ./report
 import ./source
 
-claim never uses files except [files.read, folders.replace_all]
+claim never uses files except [files.read, folders.take_over, folders.replace_all]
+
+// Nothing is removed from or copied to a folder that wasn't found to be ours.
+claim before folders.replace_all(_, mall, out) { folders.take_over(out, mall) returned _ }
 
 // Arranges notices and advertisements for screens that play a folder in filename order. MALL is a
 // folder with screens.csv, shops.csv, notices.csv, bookings.csv and clips/.
@@ -35,7 +38,7 @@ table Exit      | code: u8 {
 }
 
 // Japan has no daylight saving time.
-fn date_in_tokyo(now: Moment) -> Date { time.date(now + 9h) }
+fn today_in_tokyo() -> Date { time.date(Clock.now() + 9h) }
 
 fn make_plan(folder: Path, day: Date) -> Plan {
   mall = source.read_mall(folder)
@@ -54,31 +57,40 @@ fn preview(folder: Path, day: Date) -> Exit {
 }
 
 // It prints last, so that a closed pipe can't stop the folders from being replaced.
-fn prepare(folder: Path, out: Path, day: Date, today: Date) -> Exit {
-  claim before folders.replace_all(made, _, _) { made.day >= today }
+fn prepare(folder: Path, out: Path, date: Date?) -> Exit {
+  claim before folders.replace_all(made, _, _) {
+    any today_in_tokyo() returned today { made.day >= today }
+  }
 
-  // The sheets are read in this run's turn, so it can't undo a run that read newer ones.
+  // The sheets and the date are read in this run's turn, so it can't undo a run with newer ones.
   claim before source.read_mall(_) { io.lock returned _ }
+  claim before today_in_tokyo() { io.lock returned _ }
 
+  lock = folders.take_over(out, folder) catch io.Error(e) { return report_unfinished(e) }
+  today = today_in_tokyo()
+  day = date else today
   if day < today {
     fail Invalid { problems: ["{day} is over in Tokyo, so its clips may have expired"] }
   }
 
   plan = make_plan(folder, day)
-  folders.replace_all(plan, folder, out) catch io.Error(e) {
-    return complain(:write_failed, ["couldn't finish replacing the folders: {e.unquoted()}"])
-  }
+  folders.replace_all(plan, folder, out) catch io.Error(e) { return report_unfinished(e) }
+  _ = take lock
 
   exit = show(plan)
   Console.print("Prepared the folders for {plan.loops.size.with_noun("screen", "screens")}.")
   exit
 }
 
-fn run(command: Command, today: Date) -> Exit {
+fn run(command: Command) -> Exit {
   match command {
-    :preview(mall, when) => preview(mall.path(), when.date else today)
-    :prepare(mall, out, when) => prepare(mall.path(), out.path(), when.date else today, today)
+    :preview(mall, when) => preview(mall.path(), when.date else today_in_tokyo())
+    :prepare(mall, out, when) => prepare(mall.path(), out.path(), when.date)
   }
+}
+
+fn report_unfinished(error: io.Error) -> Exit {
+  complain(:write_failed, ["couldn't finish replacing the folders: {error.unquoted()}"])
 }
 
 fn complain(exit: Exit, messages: [Text]) -> Exit {
@@ -88,7 +100,7 @@ fn complain(exit: Exit, messages: [Text]) -> Exit {
 
 fn main() -> u8 {
   options = cli.read<Options>("signloop") catch e { return cli.report(e) }
-  exit = run(options.command, date_in_tokyo(Clock.now())) catch failure {
+  exit = run(options.command) catch failure {
     match failure {
       Invalid(invalid) => complain(:bad_input, invalid.problems)
       Unplaced(notice) => complain(:bad_input, [report.explain(notice)])

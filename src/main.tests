@@ -417,7 +417,7 @@ test "wherever a run is held up, it never undoes a later one" with scenarios {
 }
 
 // More file operations than a run of `prepare` makes.
-const last_operation = 200
+const last_operation = 300
 
 // Holds `prepare` up before one of its file operations, and returns whether it got that far.
 fn hold_up_prepare(operation: Int, meanwhile: concurrent fn()) -> (CommandResult, Bool) {
