@@ -429,3 +429,11 @@ fn hold_up_prepare(operation: Int, meanwhile: concurrent fn()) -> (CommandResult
   )
   (result, held is not none)
 }
+
+test "a clip that's emptied during a run doesn't reach a screen" with scenarios {
+  with_mall(() => {
+    (result, _) = hold_up_prepare(100, () => write_file("mall/clips/exit.png", ""))
+    expect files_in("out/screens").is_empty()
+    expect result.exit_code == 3
+  })
+}
