@@ -437,3 +437,21 @@ test "a clip that's emptied during a run doesn't reach a screen" with scenarios 
     expect result.exit_code == 3
   })
 }
+
+test "whenever a clip changes, the loops get one whole version of it or aren't made"
+    with scenarios {
+  set_time_limit(120s)
+  contents = each("", "new exit")
+  operation = each(1..=last_operation)
+  with_mall(() => {
+    (result, _) = hold_up_prepare(operation, () => write_file("mall/clips/exit.png", contents))
+    left = files_in("out/screens")
+    if result.exit_code == 0 {
+      expect left == loops_on_15th
+        or left == loops_on_15th.map(file => file.replace("=exit", "=new exit"))
+    } else {
+      expect files_in("out").is_empty() and result.stderr.contains("clips/exit.png")
+      expect result.exit_code == if result.stderr.contains("missing or empty") { 2 } else { 3 }
+    }
+  })
+}
