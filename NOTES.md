@@ -45,4 +45,5 @@
   among the old loops is removed, and not followed.
 - Runs of `prepare` on one OUT take turns, and each reads the date and the sheets when its turn comes.
   So a new OUT is made, with no loops, even if the sheets are then refused.
+- If a clip changes while `prepare` is copying, it keeps the old loops and exits with 3.
 - `prepare` refuses a past day. For a future day, it still replaces the folders at once.

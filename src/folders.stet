@@ -6,7 +6,7 @@ import ./audit { Loop }
 import ./input { Invalid }
 import ./numbering { file_name }
 import ./plan { Plan }
-import ./source { clip_path }
+import ./source { clip_path, usable_version }
 
 // The folder for work in progress. It also marks OUT as ours to change.
 const work_name = ".signloop"
@@ -32,7 +32,11 @@ pub fn replace_all(plan: Plan, mall: Path, out: Path) {
   io.remove_tree(draft)  // A run that was interrupted may have left either of these.
   io.remove_tree(retired)
 
-  copy_clips(plan, mall, draft) catch e {
+  {
+    versions = clip_versions(plan, mall)
+    copy_clips(plan, mall, draft)
+    refuse_changes(versions, mall)
+  } catch e {
     // This gives back a full disk's space. If it fails too, the first failure is the one to report.
     io.remove_tree(draft) catch _ {}
     fail e
@@ -89,6 +93,27 @@ fn refuse_overlap(mall: Path, out: Path) {
 fn refuse_link(path: Path, name: Str) {
   if file_details.metadata(path, follow: false)?.kind == :link {
     fail Invalid { problems: ["OUT/{name} is a link, and has to be a real folder"] }
+  }
+}
+
+// How each clip that plays stands now. All of them were usable when the plan was made.
+fn clip_versions(plan: Plan, mall: Path) -> Map<Text, io.Stat> {
+  var versions = Map<Text, io.Stat>()
+  for made in plan.loops {
+    for play in made.plays {
+      if versions.has(play.clip) { continue }
+      versions[play.clip] =
+        usable_version(mall, play.clip) else fail io.error(clip_path(mall, play.clip), :changed)
+    }
+  }
+
+  versions
+}
+
+// If a clip was written to while it was being copied, some of its copies may be old or cut short.
+fn refuse_changes(versions: Map<Text, io.Stat>, mall: Path) {
+  for clip, version in versions {
+    if usable_version(mall, clip) != version { fail io.error(clip_path(mall, clip), :changed) }
   }
 }
 

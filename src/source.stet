@@ -28,13 +28,18 @@ fn read_sheet(folder: Path, name: Str) -> Text {
 
 pub fn clip_path(folder: Path, clip: Str) -> Path { "{folder}/clips/{clip}" }
 
-// Returns the items' clips that are there to be copied. An empty file is a failed upload.
+// Returns the items' clips that are there to be copied.
 pub fn usable_clips(folder: Path, items: [Item]) -> Set<Text> {
   var clips = Set<Text>()
   for item in items {
-    found = io.stat(clip_path(folder, item.clip)) else continue
-    if found.kind is :file and found.size > 0 { clips.add(item.clip) }
+    if usable_version(folder, item.clip) is not none { clips.add(item.clip) }
   }
 
   clips
+}
+
+// Returns none if the clip can't be copied. An empty file is a failed upload.
+pub fn usable_version(folder: Path, clip: Str) -> io.Stat? {
+  found = try io.stat(clip_path(folder, clip))
+  if found.kind is :file and found.size > 0 { found } else { none }
 }
