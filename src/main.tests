@@ -455,3 +455,12 @@ test "whenever a clip changes, the loops get one whole version of it or aren't m
     }
   })
 }
+
+test "a character that can't be seen doesn't stop shops from competing" with scenarios {
+  with_mall(() => {
+    write_file("mall/shops.csv", "shop,category\nMenya,ramen\nTora,ramen\u{200b}\n")
+    write_file("mall/notices.csv", notices.lines()[0])
+    expect run_command("preview mall").stdout
+      .contains("B2, Tora (ramen): gate would have too few other clips")
+  })
+}
