@@ -43,3 +43,21 @@ test "a date has its whole year first" {
     ..,
   }
 }
+
+// Every character that takes no room or only leaves a gap.
+fn unseen_chars() -> List<Char> {
+  List
+    .filled_by(0x11_0000, code => Char.of(u32(code)))
+    .filter_map(c => c)
+    .filter(c => c.is_space() or unicode.is_default_ignorable(c))
+}
+
+test "what can't be seen makes no difference to a name, and doesn't fill a cell" {
+  for c in unseen_chars() {
+    for name in ["{c}ラーメン", "ラー{c}メン", "ラーメン{c}"] {
+      expect key(name) == key("ラーメン")
+    }
+
+    expect counts("plays\n\"{c}\"\n2") == ([2], [])
+  }
+}
