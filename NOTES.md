@@ -34,8 +34,9 @@
   required notice like that stops the run, as does one that doesn't fit.
 - A mistake in any row stops the run, even in an expired one. So does a clip that can't be read, or
   that's a link out of the mall's folder.
-- Names and ids match whatever their case, spaces or character width. A clip's name has to be exact.
-  Ids are unique across notices and bookings. Extra columns and blank rows are ignored.
+- Names and ids match whatever their case, spaces, invisible characters or character width. A clip's
+  name has to be exact. Ids are unique across notices and bookings.
+- Extra columns and blank rows are ignored.
 - Seconds have at most three decimals. Rows that share a clip on some day have to agree on them.
 - A screen's or a clip's name can't have a character that FAT forbids, or end in a dot.
 - A screen with nothing to play gets an empty folder. One that leaves screens.csv loses its folder.

@@ -11,8 +11,23 @@ pub data Mistake { message: Text }
 
 pub type Row { cells: Map<Text, Text> }
 
-// Names with the same key are the same name. It ignores case, spaces and the width of characters.
-pub fn key(name: Str) -> Text { unicode.words(unicode.name_key(unicode.nfkc(name))).join("") }
+// Names with the same key are the same name. It ignores case, the width of characters, and whatever
+// can't be seen.
+pub fn key(name: Str) -> Text {
+  var seen = ""
+  for c in name.chars {
+    if not is_unseen(c) { seen.push_char(c) }
+  }
+
+  unicode.words(unicode.name_key(unicode.nfkc(seen))).join("")
+}
+
+// Pasted text often brings a zero-width space or the like with it.
+fn is_unseen(c: Char) -> Bool { c.is_space() or unicode.is_default_ignorable(c) }
+
+fn tidy(cell: Str) -> Str {
+  if cell.chars.all(is_unseen) { "" } else { unicode.trim(cell) }
+}
 
 // Passes each row that isn't blank to `add`, and returns a message for each mistake. The file needs
 // all of `columns`, and any others are ignored.
@@ -28,7 +43,7 @@ pub fn read_rows(file: Str, text: Str, columns: [Text], add: fn(Row) fails Mista
 
     while reader.next() {
       var cells = Map<Text, Text>()
-      for at, name in reader.names { cells[name] = unicode.trim(reader.row[at]) }
+      for at, name in reader.names { cells[name] = tidy(reader.row[at]) }
       if cells.all((_, cell) => cell.is_empty()) { continue }
       add(Row { cells }) catch e { problems.push("{file} line {reader.line}: {e.message}") }
     }
