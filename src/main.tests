@@ -464,3 +464,13 @@ test "a character that can't be seen doesn't stop shops from competing" with sce
       .contains("B2, Tora (ramen): gate would have too few other clips")
   })
 }
+
+test "a screens.csv that has lost its rows doesn't wipe the loops" with scenarios {
+  with_mall(() => {
+    expect run_command("prepare mall out").exit_code == 0
+    write_file("mall/screens.csv", screens.lines()[0])
+    write_file("mall/bookings.csv", bookings.replace("east", "all"))
+    expect run_command("prepare mall out") == refusal("screens.csv: there are no screens")
+    expect files_in("out/screens") == loops_on_15th
+  })
+}
