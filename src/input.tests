@@ -85,3 +85,21 @@ test "a damaged sheet is read or refused, without a panic" (position: u16, new_b
   found = problems(Sheets { ..sheets(), bookings: damaged.utf8_lossy() })
   expect found.lines().all(line => line.starts_with("bookings.csv"))
 }
+
+// Otherwise it would count as placed, and play nowhere.
+test "whichever screens are lost, each row that's accepted is for some screen" {
+  rows = ["gate,east,60", "hall,east,60", "stairs,西,30"].filter(_ => each(true, false))
+  zones = each("all", "east", "西", "east;西", ";")
+  given = Sheets {
+    ..sheets(),
+    screens: "screen,zone,seconds\n{rows.join("\n")}",
+    bookings: sheets().bookings.replace("east; 西", zones),
+  }
+
+  mall = parse(given) catch _ {
+    expect zones != "all" or rows.is_empty()
+    return
+  }
+
+  expect mall.items.all(item => mall.screens.any(screen => item.is_for(screen)))
+}
