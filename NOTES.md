@@ -39,7 +39,8 @@
 - Extra columns and blank rows are ignored.
 - Seconds have at most three decimals. Rows that share a clip on some day have to agree on them.
 - A screen's or a clip's name can't have a character that FAT forbids, or end in a dot.
-- A screen with nothing to play gets an empty folder. One that leaves screens.csv loses its folder.
+- A screen with nothing to play gets an empty folder. One that leaves screens.csv loses its folder,
+  but a screens.csv with no screens stops the run.
 - The mall's folder, its sheets and its clips can't be in OUT, even through a link. OUT may lie below
   the mall's folder, but not in `clips/`.
 - `prepare` stops if `OUT/screens`, a screen's folder or `OUT/.signloop` is a link. Any other link

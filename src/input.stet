@@ -20,6 +20,10 @@ pub fn parse(sheets: Sheets) -> Mall {
     ["screen", "zone", "seconds"],
     row => draft.add_screen(row),
   )
+  if problems.is_empty() and draft.screens.is_empty() {
+    problems.push("screens.csv: there are no screens")
+  }
+
   problems += read_rows("shops.csv", sheets.shops, ["shop", "category"], row => draft.add_shop(row))
 
   // The other sheets refer to these two, so each mistake here would cause many more there.
