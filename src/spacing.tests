@@ -100,3 +100,9 @@ test "competitors stay apart in a loop that's too lopsided to score" {
 
   expect not has_rivals_together(plays)
 }
+
+test "a clip that's in two rows is spaced as one" {
+  exits = [required("N", 2), optional("O", 2)].map(item => Item { ..item, clip: "exit.png" })
+  plays = arranged(exits + [required("P", 2), required("Q", 2)])
+  expect gaps(plays, play => play.clip == "exit.png") == [20, 20, 20, 20]
+}
