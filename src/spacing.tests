@@ -106,3 +106,17 @@ test "a clip that's in two rows is spaced as one" {
   plays = arranged(exits + [required("P", 2), required("Q", 2)])
   expect gaps(plays, play => play.clip == "exit.png") == [20, 20, 20, 20]
 }
+
+test "what passers-by see doesn't depend on how plays are split into rows" (seed: Int) {
+  var rng = random.new(seed), whole = List<Item>(), split = List<Item>()
+  for member in Cast.all {
+    item = member.item()
+    for _ in 0..rng.below(4) {
+      whole.push(item)
+      split.push(Item { ..item, id: "{item.id}-{rng.below(3)}" })
+    }
+  }
+
+  expect arrange(split).map(plays => plays.map(play => play.clip))
+    == arrange(whole).map(plays => plays.map(play => play.clip))
+}
