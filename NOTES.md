@@ -38,6 +38,7 @@
   name has to be exact. Ids are unique across notices and bookings.
 - Extra columns and blank rows are ignored.
 - Seconds have at most three decimals. Rows that share a clip on some day have to agree on them.
+- Rows that share a clip each get their own plays, which are spaced as repeats of one clip.
 - A screen's or a clip's name can't have a character that FAT forbids, or end in a dot.
 - A screen with nothing to play gets an empty folder. One that leaves screens.csv loses its folder,
   but a screens.csv with no screens stops the run.

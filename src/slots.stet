@@ -2,7 +2,7 @@
 import ./mall { Item, Shop }
 import ./rules { are_rivals }
 
-// - `clip` is shared by the plays of one item.
+// - `clip` is shared by the plays of one file, whichever rows they come from.
 // - `owner` is shared by the plays of one shop. The public notices have one owner too.
 // - `market` is shared by the shops of one category. Any other owner has a market to itself.
 //
@@ -61,7 +61,7 @@ pub fn number(plays: [Item]) -> List<Slot> {
     owner = number_of(edit owners, item.shop())
     slots.push(Slot {
       item,
-      clip: number_of(edit clips, item.id),
+      clip: number_of(edit clips, item.clip),
       owner,
       market: number_of(edit markets, market_of(item, owner)),
     })
