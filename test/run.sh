@@ -78,6 +78,14 @@ ln -s ../../player shared/screens/改札
 expect_exit 2 "$PROGRAM" prepare mall shared --date 2999-03-01
 expect_text err 'OUT/screens/改札 is a link'
 
+# A clip whose name is as long as a name can be still gets its number.
+cp -R mall wordy
+long=$(printf 'あ%.0s' $(seq 83))ab.mp4
+mv wordy/clips/tora.mp4 "wordy/clips/$long"
+sed "s/tora.mp4/$long/" mall/bookings.csv > wordy/bookings.csv
+expect_exit 0 "$PROGRAM" prepare wordy wordy/cards --date 2999-02-01
+cmp wordy/cards/screens/改札/003_あ*.mp4 mall/clips/tora.mp4
+
 # Only a plain file is a clip. A real folder has a size, so it can't pass for an empty file.
 for make in mkdir mkfifo; do
   rm -r mall/clips/tora.mp4
