@@ -48,6 +48,12 @@ test "mistakes in screens" {
   expect problems(sheets(screen: row)) == "screens.csv line 5: {message}"
 }
 
+test "a screen's name has to fit on a disk" {
+  expect problems(sheets(screen: "{"あ".repeat(85)},east,60")) == ""
+  expect problems(sheets(screen: "{"あ".repeat(85)}a,east,60"))
+    .ends_with("can't be a folder's name")
+}
+
 test "mistakes in shops" {
   expect problems(sheets(shop: "TORA,soba\nPan,coffee、bakery")) == """
     shops.csv line 5: shop "TORA" is used twice
