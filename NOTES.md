@@ -40,6 +40,7 @@
 - Seconds have at most three decimals. Rows that share a clip on some day have to agree on them.
 - Rows that share a clip each get their own plays, which are spaced as repeats of one clip.
 - A screen's or a clip's name can't have a character that FAT forbids, or end in a dot.
+- A screen's name has at most 255 bytes. A copy's name that would be longer loses its middle.
 - A screen with nothing to play gets an empty folder. One that leaves screens.csv loses its folder,
   but a screens.csv with no screens stops the run.
 - The mall's folder, its sheets and its clips can't be in OUT, even through a link. OUT may lie below

@@ -1,5 +1,6 @@
 // Turns the manager's four sheets into a Mall.
 import ./mall { Item, Kind, Mall, Screen, Shop }
+import ./numbering { max_name_bytes }
 import ./rules { have_own_ids }
 import ./sheet { Mistake, Row, key, read_rows }
 
@@ -58,7 +59,10 @@ type Draft {
 
 fn Draft.add_screen(edit self, row: Row) {
   name = new_name(row, "screen", @screens)
-  if not is_file_name(name) { fail row.mistake("screen", "can't be a folder's name") }
+  if not is_file_name(name) or name.size > max_name_bytes {
+    fail row.mistake("screen", "can't be a folder's name")
+  }
+
   zone = group_name(row, "zone", edit @zones)
   if key(zone) == every_zone { fail row.mistake("zone", "is the word for every zone") }
   @screens[key(name)] = Screen { name, zone, limit: row.seconds("seconds") }
