@@ -61,3 +61,8 @@ test "what can't be seen makes no difference to a name, and doesn't fill a cell"
     expect counts("plays\n\"{c}\"\n2") == ([2], [])
   }
 }
+
+test "two memo columns, a line of spaces and a blank row above the header are ignored" {
+  expect counts(each("plays,memo,memo\n2,a,b", "plays,memo\n \n2,a", ",\nplays,memo\n2,a"))
+    == ([2], [])
+}
