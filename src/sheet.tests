@@ -1,3 +1,4 @@
+import random
 import ./samples { january }
 
 fn cell(text: Str) -> Row { Row { cells: Map.of_pairs([("x", text)]) } }
@@ -65,4 +66,22 @@ test "what can't be seen makes no difference to a name, and doesn't fill a cell"
 test "two memo columns, a line of spaces and a blank row above the header are ignored" {
   expect counts(each("plays,memo,memo\n2,a,b", "plays,memo\n \n2,a", ",\nplays,memo\n2,a"))
     == ([2], [])
+}
+
+test "blank rows and extra columns make no difference, wherever they are" (seed: Int) {
+  var rng = random.new(seed)
+  (before, after) = (rng.below(3), rng.below(3))
+  var lines = ["plays", "2", "3"].map(cell => "memo,".repeat(before) + cell + ",memo".repeat(after))
+  for _ in 0..rng.below(4) {
+    blank = List.filled_by(1 + rng.below(6), _ => " ".repeat(rng.below(2))).join(",")
+    lines.insert(rng.below(lines.size + 1), blank)
+  }
+
+  expect counts(lines.join("\r\n")) == ([2, 3], [])
+}
+
+test "a sheet is refused if it's unclear which cell is meant" {
+  expect counts("plays,Plays\n1,2").1 == ["f.csv line 1: two columns have the same name"]
+  expect counts("memo,plays\n{each("2", "a,1,2")}").1
+    == ["f.csv line 2: a row has a different number of cells than the header"]
 }
