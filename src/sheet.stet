@@ -34,17 +34,24 @@ fn tidy(cell: Str) -> Str {
 pub fn read_rows(file: Str, text: Str, columns: [Text], add: fn(Row) fails Mistake) -> List<Text> {
   var problems = List<Text>()
   {
-    var reader = csv.named_reader(text, ',')
-    reader.rename_columns(name => key(name))
-    missing = columns.filter(column => not reader.names.has(column))
+    var reader = csv.reader(text, ',')
+    names = (next_row(edit reader) else []).map(name => key(name))
+    missing = columns.filter(column => not names.has(column))
     if not missing.is_empty() {
       return missing.map(column => "{file}: the column {column} is missing")
     }
 
-    while reader.next() {
+    if columns.any(column => names.count(name => name == column) > 1) {
+      fail csv.ParseError { line: reader.line, kind: :duplicate_column }
+    }
+
+    while next_row(edit reader) is some(row) {
+      if row.size != names.size {
+        fail csv.ParseError { line: reader.line, kind: :wrong_cell_count }
+      }
+
       var cells = Map<Text, Text>()
-      for at, name in reader.names { cells[name] = tidy(reader.row[at]) }
-      if cells.all((_, cell) => cell.is_empty()) { continue }
+      for at, name in names { cells[name] = row[at] }
       add(Row { cells }) catch e { problems.push("{file} line {reader.line}: {e.message}") }
     }
   } catch e {
@@ -52,6 +59,16 @@ pub fn read_rows(file: Str, text: Str, columns: [Text], add: fn(Row) fails Mista
   }
 
   problems
+}
+
+// Returns the cells of the next row that isn't blank.
+fn next_row(edit reader: csv.Reader) -> List<Text>? {
+  while reader.next() {
+    cells: List<Text> = reader.row.map(cell => tidy(cell))
+    if cells.any(cell => not cell.is_empty()) { return cells }
+  }
+
+  none
 }
 
 pub fn Row.is_blank(self, column: Str) -> Bool { @cells[column].is_empty() }
