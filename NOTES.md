@@ -3,6 +3,21 @@
 ## Open questions
 - **Who competes with whom?** Taken as: each shop has at most one category, and two different shops
   of one category compete. If a shop straddles two categories, they have to be merged.
+  Categories are free text, so `らーめん` doesn't compete with `ラーメン`, nor `coffee/bakery` with
+  `coffee`, and there's no warning. A fixed list of categories would catch those.
+- **Is a booking accepted for all its dates, or a day at a time?** Taken as a day at a time. One that's
+  running is dropped, and listed as not placed, on the day that a higher row or a required notice
+  starts and takes its time, or that its separators expire. Nothing warns of that beforehand.
+- **How hard should it look for separators?** Taken as: the earliest rows that fit, and no other
+  combination. In a 60 s loop, with rows A and B (rivals, 10 s each), C (40 s), D and E (10 s each),
+  it plays A, C and D. A full search would honor B's place in the sheet, and play A, B, D and E.
+- **Should one bad row stop every screen?** Taken as yes, even for an expired row whose shop has left
+  shops.csv. The old loops then stay, expired clips and all, until it's mended. The other way is to
+  list the row as not placed.
+- **Should `prepare` take a future day?** Taken as yes, to get the cards ready the night before. If
+  players read OUT directly, they show that day's clips at once.
+- **Is there a most that a loop may hold?** Taken as no. 200,000 plays take a few seconds to plan, and
+  billions run out of memory, with exit code 102, before any loop is changed.
 - **Does "placed first" mean priority or position?** Taken as priority: required notices get their
   time before any booking. A loop also opens with one, but the rest are spread through it.
 - **May a booking run on only some of its screens?** Taken as no. If one screen can't take it, it's
@@ -32,8 +47,8 @@
   with the fewest plays that still fits. A tie goes to the shorter, and then to the earlier row.
 - A booking or an optional notice whose clip is missing, empty or not a plain file isn't placed. A
   required notice like that stops the run, as does one that doesn't fit.
-- A mistake in any row stops the run, even in an expired one. So does a clip that can't be read, or
-  that's a link out of the mall's folder.
+- A mistake in any row stops the run, even in an expired one. So does a clip that's a link out of
+  `clips/`. One that can't be read stops `prepare`, but `preview` doesn't open the clips.
 - Names and ids match whatever their case, spaces, invisible characters or character width. A clip's
   name has to be exact. Ids are unique across notices and bookings.
 - Extra columns and blank rows are ignored.

@@ -55,7 +55,9 @@ It has the clips in `clips/`, and four sheets saved as "CSV UTF-8". Start from a
 are included. A clip's `seconds` is taken on trust: the file isn't measured.
 
 Required notices get their time first. Bookings follow from the top of the sheet down, each on all of
-its screens or on none. Optional notices share what's left, each up to its `plays`.
+its screens or on none, though one may go ahead of its turn to keep earlier competitors apart.
+Optional notices share what's left, each up to its `plays`. Each day is planned afresh, so a booking
+that's placed today may not be on a later day.
 
 ## What's proved, checked and tested
 **Proved of every plan,** for the sheets as they were read (src/plan.stet, in the words of
@@ -78,8 +80,9 @@ src/rules.stet):
 **Proved of the files** (src/folders.stet and src/main.stet):
 - `preview` writes no files. `prepare` never writes loops for a day before the one that it takes for
   today.
-- `prepare` copies no clip and clears no folder until it has found that the mall isn't inside OUT,
-  and that OUT is empty or has its mark.
+- `prepare` copies no clip and clears no folder until it has found that the mall's folder isn't inside
+  OUT, and that OUT is empty or has its mark.
+- It doesn't read the sheets or the date until it has taken the lock that other runs wait for.
 - It only swaps in new folders once it has made one copy for each play, from that play's clip, with
   no failure. The proof stops at the calls that copy. The paths that they're given, the swap itself
   and what ends up on the disk are only tested.
@@ -88,12 +91,16 @@ src/rules.stet):
 counts, lengths, competitors, dates and zones. It's proved that it always passes.
 
 **Only tested:**
-- Reading the sheets, finding today's date and which clips are there, and the preview's text.
+- Reading the sheets, including which spellings count as one category, and so who competes.
+- Finding today's date and which clips are there, and the preview's text.
 - Who gets in when not everyone can: sheet order, the choice of separators, and how optional notices
   share the spare time. Also that all bookings are accepted if they all fit. These are compared with
   a slow model, on small random malls with up to two screens in a zone.
 - That the folders match the preview and that model, and their names sort in order.
-- That a link can't hide a mall inside OUT, or bring in a file from outside the mall's folder.
+- That a link can't hide the mall's files inside OUT, or bring in a file from outside the mall's
+  folder. A link in place of a screen's folder is refused.
+- That a run that's held up never undoes a later one, and that the old loops stay if a clip changes
+  while it's being copied. An upload that has stalled halfway isn't noticed.
 - That after a kill, a power cut, a full disk or two runs at once, the loops are all old or all new.
   On a disk that can't swap folders, a crash may leave none until the next run.
 - Spacing. It's the best that a short search finds, and not always the best there is.
