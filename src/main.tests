@@ -474,3 +474,19 @@ test "a screens.csv that has lost its rows doesn't wipe the loops" with scenario
     expect files_in("out/screens") == loops_on_15th
   })
 }
+
+test "a finished booking whose shop has left doesn't keep its clip on the screens" with scenarios {
+  with_mall(() => {
+    expect run_command("prepare mall out").exit_code == 0
+    write_file("mall/shops.csv", shops.replace("Menya,ramen\n", ""))
+
+    // It's the booking's last day, so it isn't over yet.
+    expect run_command("prepare mall out")
+      == refusal(`bookings.csv line 2: shop "Menya" isn't in shops.csv`)
+
+    move_clock(24h)
+    expect run_command("prepare mall out").exit_code == 0
+    expect files_in("out/screens/gate")
+      == ["001_exit.png=exit", "002_exit.png=exit", "003_tora.mp4=tora"]
+  })
+}
