@@ -7,7 +7,7 @@ import server/scenarios {
 }
 import ./mall { Item, Mall }
 import ./model
-import ./samples { has_rivals_together, ids, random_mall }
+import ./samples { has_rivals_together, ids, january, random_mall }
 
 const screens = "screen,zone,seconds\ngate,east,60\nhall,west,30\n"
 const shops = "shop,category\nMenya,ramen\nTora,ramen\n本屋,\n"
@@ -488,5 +488,78 @@ test "a finished booking whose shop has left doesn't keep its clip on the screen
     expect run_command("prepare mall out").exit_code == 0
     expect files_in("out/screens/gate")
       == ["001_exit.png=exit", "002_exit.png=exit", "003_tora.mp4=tora"]
+  })
+}
+
+fn one_of(edit rng: random.Rng, cells: [Text]) -> Text { cells[rng.below(cells.size)] }
+
+// A row for either of `write_mall`'s sheets that's over by the 15th. Each of its other cells may be
+// sound, blank or wrong, or may clash with one of the items.
+fn over_row(edit rng: random.Rng, items: [Item]) -> Text {
+  [
+    one_of(edit rng, ["yes", "no", "maybe", "A", "Gone", ""]),
+    one_of(edit rng, items.map(item => item.id) + ["old", "\"two\nlines\"", ""]),
+    one_of(edit rng, items.map(item => item.clip) + ["gone.mp4", "../x.mp4", ""]),
+    one_of(edit rng, ["10", "7", "long", ""]),
+    one_of(edit rng, ["1", "0", ""]),
+    one_of(edit rng, ["all", "east", "north", ""]),
+    one_of(edit rng, [
+      "2027-01-01,2027-01-14", "2027/1/14,２０２７/１/１４", "1999/5/1,2026/12/31",
+    ]),
+  ].join(",")
+}
+
+test "rows that are over never change the loops, the preview or the exit code" (seed: Int)
+    with scenarios {
+  var rng = random.new(seed)
+  with_mall(() => {
+    drawn = random_mall(edit rng)
+    items = drawn.items.filter(item => item.runs_on(january(15)) or item.runs_on(january(16)))
+    write_mall(Mall { ..drawn, items })
+    previewed = run_command("preview mall")
+    prepared = run_command("prepare mall without")
+
+    for path in ["mall/notices.csv", "mall/bookings.csv"] {
+      text = read_file(path) else panic("write_mall wrote it")
+      var rows: List<Text> = text.lines().map(line => "{line}")
+      for _ in 0..1 + rng.below(4) {
+        rows.insert(1 + rng.below(rows.size), over_row(edit rng, items))
+      }
+
+      write_file(path, rows.join("\n"))
+    }
+
+    expect run_command("preview mall") == previewed
+    expect run_command("prepare mall with") == prepared
+    expect files_in("with") == files_in("without")
+  })
+}
+
+test "a mistake is only let off in a row that's over on the day being planned" with scenarios {
+  (dates, is_over) = each(
+    ("2027-01-01,2027-01-09", true),
+    ("2027-01-09,2027-01-09", true),
+    ("2027-01-01,2027-01-10", false),
+    ("2027-01-11,2027-01-12", false),
+    ("2027-01-02,2027-01-01", false),
+    ("2026-01-01,2026-02-30", false),
+    ("long ago,2027-01-01", false),
+    (",2027-01-01", false),
+    ("2026-01-01,", false),
+  )
+
+  with_mall(() => {
+    write_file("mall/notices.csv", "{notices}\nN2,old.png,5,1,all,{dates},maybe")
+    write_file("mall/bookings.csv", "{bookings}\nB3,Gone,old.mp4,5,1,all,{dates}")
+    result = run_command("preview mall --date 2027-01-10")
+    if is_over {
+      expect result.exit_code == 0 and result.stderr == ""
+    } else {
+      expect result.exit_code == 2
+      expect result.stderr.lines() == [
+        `signloop: notices.csv line 3: required "maybe" isn't yes or no`,
+        `signloop: bookings.csv line 4: shop "Gone" isn't in shops.csv`,
+      ]
+    }
   })
 }
