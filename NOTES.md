@@ -11,9 +11,6 @@
 - **How hard should it look for separators?** Taken as: the earliest rows that fit, and no other
   combination. In a 60 s loop, with rows A and B (rivals, 10 s each), C (40 s), D and E (10 s each),
   it plays A, C and D. A full search would honor B's place in the sheet, and play A, B, D and E.
-- **Should one bad row stop every screen?** Taken as yes, even for an expired row whose shop has left
-  shops.csv. The old loops then stay, expired clips and all, until it's mended. The other way is to
-  list the row as not placed.
 - **Should `prepare` take a future day?** Taken as yes, to get the cards ready the night before. If
   players read OUT directly, they show that day's clips at once.
 - **Is there a most that a loop may hold?** Taken as no. 200,000 plays take a few seconds to plan, and
@@ -36,6 +33,7 @@
 5. A prepared folder holds no clip that has expired, hasn't started or belongs to another zone.
 6. No booking is turned away that could be added to the loops as they stand.
 7. No folder is left half replaced, and the manager's own files are never changed.
+8. Adding or deleting a row that's over never changes a day's loops, its preview or its exit code.
 
 ## Other rules that a user would notice
 - If a booking needs later ones to separate it from its competitors, the earliest that fit are
@@ -47,8 +45,10 @@
   with the fewest plays that still fits. A tie goes to the shorter, and then to the earlier row.
 - A booking or an optional notice whose clip is missing, empty or not a plain file isn't placed. A
   required notice like that stops the run, as does one that doesn't fit.
-- A mistake in any row stops the run, even in an expired one. So does a clip that's a link out of
-  `clips/`. One that can't be read stops `prepare`, but `preview` doesn't open the clips.
+- A mistake in any row that isn't over stops the run for every screen. The old loops then stay,
+  expired clips and all, until it's mended.
+- A clip that's a link out of `clips/` stops the run. One that can't be read stops `prepare`, but
+  `preview` doesn't open the clips.
 - Names and ids match whatever their case, spaces, invisible characters or character width. A clip's
   name has to be exact. Ids are unique across notices and bookings.
 - Extra columns and blank rows are ignored.

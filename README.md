@@ -54,6 +54,12 @@ It has the clips in `clips/`, and four sheets saved as "CSV UTF-8". Start from a
 `zones` is `all`, or names such as `east;west`. Dates are `2027-01-05` or `2027/1/5`, and both ends
 are included. A clip's `seconds` is taken on trust: the file isn't measured.
 
+You can keep old rows as your record. A booking or a notice is *over* when its `from` and `until` are
+both valid dates, `until` isn't before `from`, and `until` is before the day being planned. It then
+counts as absent, whatever its other cells say. So its shop or zone may be gone, and another row may
+use its id or give its clip other seconds. Any other mistake stops the run, and so does a row of any
+age that has the wrong number of cells or a stray quote.
+
 Required notices get their time first. Bookings follow from the top of the sheet down, each on all of
 its screens or on none, though one may go ahead of its turn to keep earlier competitors apart.
 Optional notices share what's left, each up to its `plays`. Each day is planned afresh, so a booking
@@ -92,6 +98,7 @@ counts, lengths, competitors, dates and zones. It's proved that it always passes
 
 **Only tested:**
 - Reading the sheets, including which spellings count as one category, and so who competes.
+- That a row that's over changes neither the loops, the preview nor the exit code.
 - Finding today's date and which clips are there, and the preview's text.
 - Who gets in when not everyone can: sheet order, the choice of separators, and how optional notices
   share the spare time. Also that all bookings are accepted if they all fit. These are compared with

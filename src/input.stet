@@ -1,4 +1,5 @@
 // Turns the manager's four sheets into a Mall.
+import time { Date }
 import ./mall { Item, Kind, Mall, Screen, Shop }
 import ./numbering { max_name_bytes }
 import ./rules { have_own_ids }
@@ -10,7 +11,8 @@ pub data Invalid { problems: List<Text> }
 const item_columns: List<Text> = ["id", "clip", "seconds", "plays", "zones", "from", "until"]
 const every_zone = "all"
 
-pub fn parse(sheets: Sheets) -> Mall {
+// Leaves out the notices and bookings that are over by `day`.
+pub fn parse(sheets: Sheets, day: Date) -> Mall {
   // The planner's proofs rely on this.
   claim if succeeds { have_own_ids(result.items) }
 
@@ -34,17 +36,22 @@ pub fn parse(sheets: Sheets) -> Mall {
     "notices.csv",
     sheets.notices,
     item_columns + ["required"],
-    row => draft.add_notice(row),
+    row => if not is_over(row, day) { draft.add_notice(row) },
   )
   problems += read_rows(
     "bookings.csv",
     sheets.bookings,
     item_columns + ["shop"],
-    row => draft.add_booking(row),
+    row => if not is_over(row, day) { draft.add_booking(row) },
   )
   if not problems.is_empty() { fail Invalid { problems } }
 
   Mall { screens: draft.screens.values(), items: draft.items.values() }
+}
+
+// Managers keep old rows while shops and zones come and go, so this reads nothing but the dates.
+fn is_over(row: Row, day: Date) -> Bool {
+  (row.date("from") <= row.date("until") < day) catch _ { false }
 }
 
 // Everything is found by the key of its name. A zone or a category keeps its first spelling.

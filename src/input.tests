@@ -11,12 +11,12 @@ fn sheets(screen: Str = "", shop: Str = "", notice: Str = "", booking: Str = "")
 }
 
 fn problems(given: Sheets) -> Text {
-  _ = parse(given) catch e { return e.problems.join("\n") }
+  _ = parse(given, january(1)) catch e { return e.problems.join("\n") }
   ""
 }
 
 test "each zone, shop and category gets one spelling" {
-  mall = parse(sheets())
+  mall = parse(sheets(), january(1))
   expect mall.screens[1] == Screen { name: "hall", zone: "East", limit: 90_500 }
   expect mall.items[1] == Item {
     id: "B",
@@ -31,7 +31,7 @@ test "each zone, shop and category gets one spelling" {
 }
 
 test "a notice may be for all zones, with no last day, and required or not" {
-  items = parse(sheets(notice: "O,o.png,5,1,east,2027-01-01,,No")).items
+  items = parse(sheets(notice: "O,o.png,5,1,east,2027-01-01,,No"), january(1)).items
   expect items[0].zones == ["East", "西"] and items[0].last_day is none
   expect items[0].kind == :required_notice and items[1].kind == :optional_notice
 }
@@ -84,6 +84,28 @@ test "a clip may have a new length once its old booking is over" {
   expect problems(sheets(booking: "C,Tora,t.mp4,5,1,all,2027/1/10,2027/1/20")) == ""
 }
 
+test "a row that's over leaves its id and its clip's seconds free" {
+  rows = """
+    B,Tora,t.mp4,30,1,east,2026/12/1,2027/1/5
+    ,Gone,old/x.mp4,long,0,north,2026-05-01,2026-05-01
+    """
+  given = sheets(notice: "N,exit.png,5,1,north,2026-01-01,2027-01-05,maybe", booking: rows)
+  expect parse(given, january(6)) == parse(sheets(), january(6))
+}
+
+test "old dates don't excuse a row's wrong order or width, and lines are the file's" {
+  (row, message) = each(
+    ("C,Keys,k.mp4,5,1,all,2026/1/3,2026/1/2", `until "2026/1/2" is before from`),
+    (
+      "C,Keys,k.mp4,5,1,all,2026/1/1,2026/1/2,",
+      "a row has a different number of cells than the header",
+    ),
+  )
+
+  expect problems(sheets(booking: "C,Gone,k.mp4,5,1,all,2026/1/1,2026/1/2\n{row}"))
+    == "bookings.csv line 4: {message}"
+}
+
 test "a damaged sheet is read or refused, without a panic" (position: u16, new_byte: Ascii?) {
   var damaged = copy sheets().bookings.bytes
   index = Int(position) % damaged.size
@@ -102,7 +124,7 @@ test "whichever screens are lost, each row that's accepted is for some screen" {
     bookings: sheets().bookings.replace("east; 西", zones),
   }
 
-  mall = parse(given) catch _ {
+  mall = parse(given, january(1)) catch _ {
     expect zones != "all" or rows.is_empty()
     return
   }

@@ -41,7 +41,7 @@ table Exit      | code: u8 {
 fn today_in_tokyo() -> Date { time.date(Clock.now() + 9h) }
 
 fn make_plan(folder: Path, day: Date) -> Plan {
-  mall = source.read_mall(folder)
+  mall = source.read_mall(folder, day)
   Plan(mall, day, source.usable_clips(folder, mall.items.filter(item => item.runs_on(day))))
 }
 
@@ -63,7 +63,7 @@ fn prepare(folder: Path, out: Path, date: Date?) -> Exit {
   }
 
   // The sheets and the date are read in this run's turn, so it can't undo a run with newer ones.
-  claim before source.read_mall(_) { io.lock returned _ }
+  claim before source.read_mall(_, _) { io.lock returned _ }
   claim before today_in_tokyo() { io.lock returned _ }
 
   lock = folders.take_over(out, folder) catch io.Error(e) { return report_unfinished(e) }

@@ -1,15 +1,18 @@
 // Reads the manager's folder.
 import io
+import time { Date }
 import ./input { Invalid, Sheets }
 import ./mall { Item, Mall }
 
-pub fn read_mall(folder: Path) -> Mall {
-  input.parse(Sheets {
+pub fn read_mall(folder: Path, day: Date) -> Mall {
+  sheets = Sheets {
     screens: read_sheet(folder, "screens.csv"),
     shops: read_sheet(folder, "shops.csv"),
     notices: read_sheet(folder, "notices.csv"),
     bookings: read_sheet(folder, "bookings.csv"),
-  })
+  }
+
+  input.parse(sheets, day)
 }
 
 // All that's read from the mall's folder. Any of these may be a link.
