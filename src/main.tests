@@ -563,3 +563,15 @@ test "a mistake is only let off in a row that's over on the day being planned" w
     }
   })
 }
+
+test "a category in hiragana competes with the same one in katakana" with scenarios {
+  with_mall(() => {
+    write_file("mall/shops.csv", "shop,category\nMenya,らーめん\nTora,{each("ラーメン", "ﾗｰﾒﾝ")}\n")
+    write_file("mall/notices.csv", notices.lines()[0])
+    result = run_command("prepare mall out")
+    expect files_in("out/screens") == ["gate/001_menya.mp4=menya"] and result.exit_code == 1
+    expect result.stdout.contains(
+      "B2, Tora (らーめん): gate would have too few other clips to keep the らーめん shops apart"
+    )
+  })
+}
