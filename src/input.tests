@@ -1,3 +1,4 @@
+import unicode
 import ./samples { january }
 
 // Sound sheets, with any given rows added at their ends.
@@ -130,4 +131,55 @@ test "whichever screens are lost, each row that's accepted is for some screen" {
   }
 
   expect mall.items.all(item => mall.screens.any(screen => item.is_for(screen)))
+}
+
+// The category that's shown for a shop, when the shop above it has the `first` one.
+fn shown_after(first: Str, second: Str) -> Text? {
+  given = Sheets { ..sheets(), shops: "shop,category\nMenya,{first}\nTora,{second}" }
+  parse(given, january(1)).items[1].shop()?.category
+}
+
+// Each letter, with the marks that repeat one. The last four hiragana are two characters each,
+// though their katakana are one.
+const hiragana =
+  "あいうえおかきくけこさしすせそたちつてとなにぬねのはひふへほまみむめもやゆよらりるれろわゐゑをん"
+    + "がぎぐげござじずぜぞだぢづでどばびぶべぼぱぴぷぺぽゔぁぃぅぇぉゕゖっゃゅょゎゝゞ"
+    + "わ\u{3099}ゐ\u{3099}ゑ\u{3099}を\u{3099}"
+
+const katakana =
+  "アイウエオカキクケコサシスセソタチツテトナニヌネノハヒフヘホマミムメモヤユヨラリルレロワヰヱヲン"
+    + "ガギグゲゴザジズゼゾダヂヅデドバビブベボパピプペポヴァィゥェォヵヶッャュョヮヽヾ"
+    + "ヷヸヹヺ"
+
+test "in a category, each hiragana is the same as its katakana, and as no other" {
+  (ones, others) = (unicode.graphemes(hiragana).list(), unicode.graphemes(katakana).list())
+  expect ones.size == 92 and others.size == 92
+  for i, one in ones {
+    for j, other in others {
+      expect shown_after(one, other) == if i == j { one } else { other }
+    }
+
+    expect shown_after("{others[i]}bar", "{unicode.nfd(one)}\u{200b} ＢＡＲ") == "{others[i]}bar"
+  }
+}
+
+test "a category in another script, or with another sound, is another category" {
+  (first, second) =
+    each(("ramen", "ラーメン"), ("拉麺", "らーめん"), ("ramen", "拉麺"), ("ぱん", "ﾊﾞﾝ"))
+  expect shown_after(first, second) == second
+}
+
+test "たけ and タケ are two shops, zones, screens and ids" {
+  given = sheets(
+    screen: "たけ,たけ,60\nタケ,タケ,60",
+    shop: "たけ,\nタケ,",
+    booking: "たけ,たけ,a.mp4,5,1,たけ,2027/1/1,2027/1/2\nタケ,タケ,a.mp4,5,1,タケ,2027/1/1,2027/1/2",
+  )
+
+  mall = parse(given, january(1))
+  for at, name in ["たけ", "タケ"] {
+    expect mall.screens[3 + at] == Screen { name, zone: name, limit: 60_000 }
+    item = mall.items[2 + at]
+    expect item.id == name and item.shop()?.name == name and item.zones == [name]
+  }
 }
