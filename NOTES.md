@@ -3,7 +3,7 @@
 ## Open questions
 - **Who competes with whom?** Taken as: each shop has at most one category, and two different shops
   of one category compete. If a shop straddles two categories, they have to be merged.
-  Categories are free text, so `らーめん` doesn't compete with `ラーメン`, nor `coffee/bakery` with
+  Categories are free text, so `coffee/bakery` doesn't compete with
   `coffee`, and there's no warning. A fixed list of categories would catch those.
 - **Is a booking accepted for all its dates, or a day at a time?** Taken as a day at a time. One that's
   running is dropped, and listed as not placed, on the day that a higher row or a required notice

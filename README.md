@@ -54,6 +54,11 @@ It has the clips in `clips/`, and four sheets saved as "CSV UTF-8". Start from a
 `zones` is `all`, or names such as `east;west`. Dates are `2027-01-05` or `2027/1/5`, and both ends
 are included. A clip's `seconds` is taken on trust: the file isn't measured.
 
+Categories match whatever their case, width, spaces or invisible characters, and a hiragana letter is
+the same as its katakana. So `らーめん` competes with `ラーメン`, and both are shown in the spelling that
+comes first. Nothing is translated: `ramen`, `拉麺` and `ラーメン` are still three categories. Kana match
+like this in categories alone, so `たけ` and `タケ` are two shops, zones, screens or ids.
+
 You can keep old rows as your record. A booking or a notice is *over* when its `from` and `until` are
 both valid dates, `until` isn't before `from`, and `until` is before the day being planned. It then
 counts as absent, whatever its other cells say. So its shop or zone may be gone, and another row may

@@ -1,5 +1,6 @@
 // Turns the manager's four sheets into a Mall.
 import time { Date }
+import ./categories { Categories }
 import ./mall { Item, Kind, Mall, Screen, Shop }
 import ./numbering { max_name_bytes }
 import ./rules { have_own_ids }
@@ -59,7 +60,7 @@ type Draft {
   screens: Map<Text, Screen> = Map(),
   zones: Map<Text, Text> = Map(),
   shops: Map<Text, Shop> = Map(),
-  categories: Map<Text, Text> = Map(),
+  categories: Categories = Categories(),
   items: Map<Text, Item> = Map(),
 }
   claim every id, item in @items { id == key(item.id) }
@@ -70,7 +71,8 @@ fn Draft.add_screen(edit self, row: Row) {
     fail row.mistake("screen", "can't be a folder's name")
   }
 
-  zone = group_name(row, "zone", edit @zones)
+  spelling = group_name(row, "zone")
+  zone = @zones.get_or_insert(key(spelling), spelling)
   if key(zone) == every_zone { fail row.mistake("zone", "is the word for every zone") }
   @screens[key(name)] = Screen { name, zone, limit: row.seconds("seconds") }
 }
@@ -85,7 +87,7 @@ fn Draft.add_shop(edit self, row: Row) {
   category: Text? = if row.is_blank("category") {
     none
   } else {
-    group_name(row, "category", edit @categories)
+    @categories.add(group_name(row, "category"))
   }
 
   @shops[key(name)] = Shop { name, category }
@@ -156,11 +158,11 @@ fn new_name<T>(row: Row, column: Str, taken: Map<Text, T>) -> Text {
 }
 
 // A category such as "coffee;bakery" is refused, since it would compete with neither.
-fn group_name(row: Row, column: Str, edit spellings: Map<Text, Text>) -> Text {
+fn group_name(row: Row, column: Str) -> Text {
   name = row.text(column)
   if key(name).chars.any(c => c is ';' | ',' | '、') {
     fail row.mistake(column, "has to be one name")
   }
 
-  spellings.get_or_insert(key(name), name)
+  name
 }
