@@ -575,3 +575,13 @@ test "a category in hiragana competes with the same one in katakana" with scenar
     )
   })
 }
+
+test "coffee and coffee/bakery are refused, and don't play side by side" with scenarios {
+  with_mall(() => {
+    write_file("mall/shops.csv", "shop,category\nMenya,coffee\nTora,coffee/bakery\n")
+    write_file("mall/notices.csv", notices.lines()[0])
+    result = run_command(each("prepare mall out", "preview mall"))
+    expect files_in("out/screens") == []
+    expect result == refusal(`shops.csv line 3: category "coffee/bakery" overlaps "coffee"`)
+  })
+}
