@@ -1,4 +1,6 @@
+import random
 import unicode
+import ./plan { Plan }
 import ./samples { january }
 
 // Sound sheets, with any given rows added at their ends.
@@ -182,4 +184,101 @@ test "たけ and タケ are two shops, zones, screens and ids" {
     item = mall.items[2 + at]
     expect item.id == name and item.shop()?.name == name and item.zones == [name]
   }
+}
+
+test "categories that share a part are refused, even if their shops have no bookings" {
+  (rows, message) = each(
+    ("A,coffee\nB,Coffee\u{ff0f}bakery", "category \"Coffee\u{ff0f}bakery\" overlaps \"coffee\""),
+    ("A,カフェ・ぱん\nB,パン & ケーキ", `category "パン & ケーキ" overlaps "カフェ・ぱん"`),
+    ("A,soba\nB,soba/らーめん", `category "soba/らーめん" overlaps "ラーメン"`),
+    ("A,tea/cake\nB,tea&cake", `category "tea&cake" overlaps "tea/cake"`),
+  )
+
+  expect problems(sheets(shop: rows)) == "shops.csv line 6: {message}"
+}
+
+test "a category that overlaps no other is fine, however many shops have it" {
+  expect problems(sheets(shop: "A,カフェ・喫茶\nB,かふぇ・喫茶\nC,ネットカフェ\nD,カフェ・喫茶"))
+    == ""
+  expect shown_after("カフェ・喫茶", "かふぇ・喫茶") == "カフェ・喫茶"
+}
+
+// Categories are drawn as lists of these, so the tests know what one means without reading it.
+table Piece | is_mark: Bool | spellings: Str {
+  coffee    | false         | "coffee, Coffee ,ＣＯＦＦＥＥ"
+  bread     | false         | "パン,ぱん,ﾊﾟﾝ"
+  cafe      | false         | "カフェ,かふぇ,か フェ"
+  tea       | false         | "喫茶,喫\u{200b}茶"
+  slash     | true          | "/,\u{ff0f}, / "
+  dot       | true          | "・,･"
+  ampersand | true          | "&,＆"
+}
+
+data DrawnCategory { pieces: List<Piece>, spelling: Text }
+
+// One for each of a few shops. Often it's an earlier shop's, spelled afresh.
+fn draw_categories(edit rng: random.Rng) -> List<DrawnCategory> {
+  var drawn = List<DrawnCategory>()
+  for _ in 0..2 + rng.below(4) {
+    pieces = if rng.chance(0.3) and rng.choice(drawn) is some(earlier) {
+      copy earlier.pieces
+    } else {
+      List.filled_by(1 + rng.below(5), _ => Piece.all[rng.below(Piece.all.size)])
+    }
+
+    spelled = pieces.filter_map(piece => rng.choice(piece.spellings.split(',').list()))
+    drawn.push(DrawnCategory { pieces, spelling: spelled.join("") })
+  }
+
+  drawn
+}
+
+fn share_a_part(a: DrawnCategory, b: DrawnCategory) -> Bool {
+  others = b.pieces.split_where(piece => piece.is_mark)
+  a.pieces.split_where(piece => piece.is_mark).any(part => not part.is_empty() and others.has(part))
+}
+
+// Each shop is booked once on an otherwise empty screen. Its name and id are its position.
+fn sheets_for(drawn: [DrawnCategory]) -> Sheets {
+  var given = Sheets {
+    screens: "screen,zone,seconds\ngate,east,60",
+    shops: "shop,category",
+    notices: sheets().notices.lines()[0],
+    bookings: sheets().bookings.lines()[0],
+  }
+
+  for at, category in drawn {
+    given.shops += "\n{at},{category.spelling}"
+    given.bookings += "\n{at},{at},{at}.mp4,5,1,all,2027/1/1,2027/1/1"
+  }
+
+  given
+}
+
+test "shops whose categories match or share a part are never neighbors" (seed: Int) {
+  var rng = random.new(seed)
+  drawn = draw_categories(edit rng)
+  mall = parse(sheets_for(drawn), january(1)) catch _ { return }
+  plays = Plan(mall, january(1), Set.of(mall.items.map(item => item.clip))).loops[0].plays
+  shops = plays.filter_map(play => play.id.to_int())
+  for at, shop in shops {
+    next = shops[(at + 1) % shops.size]
+    if next == shop { continue }
+    expect drawn[shop].pieces != drawn[next].pieces and not share_a_part(drawn[shop], drawn[next])
+  }
+}
+
+test "just the rows that overlap an earlier one are reported, each with the earliest" (seed: Int) {
+  var rng = random.new(seed), expected = List<Text>()
+  drawn = draw_categories(edit rng)
+  for at, later in drawn {
+    earliest = drawn[..at].first_where(
+      earlier => earlier.pieces != later.pieces and share_a_part(earlier, later)
+    ) else continue
+    expected.push(
+      "shops.csv line {at + 2}: category \"{later.spelling.trim()}\" overlaps \"{earliest.spelling.trim()}\""
+    )
+  }
+
+  expect problems(sheets_for(drawn)) == expected.join("\n")
 }
