@@ -3,8 +3,6 @@
 ## Open questions
 - **Who competes with whom?** Taken as: each shop has at most one category, and two different shops
   of one category compete. If a shop straddles two categories, they have to be merged.
-  Categories are free text, so `coffee/bakery` doesn't compete with
-  `coffee`, and there's no warning. A fixed list of categories would catch those.
 - **Is a booking accepted for all its dates, or a day at a time?** Taken as a day at a time. One that's
   running is dropped, and listed as not placed, on the day that a higher row or a required notice
   starts and takes its time, or that its separators expire. Nothing warns of that beforehand.
@@ -34,6 +32,7 @@
 6. No booking is turned away that could be added to the loops as they stand.
 7. No folder is left half replaced, and the manager's own files are never changed.
 8. Adding or deleting a row that's over never changes a day's loops, its preview or its exit code.
+9. Two shops whose categories match, or share a part, are never neighbors in a loop.
 
 ## Other rules that a user would notice
 - If a booking needs later ones to separate it from its competitors, the earliest that fit are
@@ -51,6 +50,10 @@
   `preview` doesn't open the clips.
 - Names and ids match whatever their case, spaces, invisible characters or character width. A clip's
   name has to be exact. Ids are unique across notices and bookings.
+- A category's marks and the order of its parts count, so `tea/cake`, `tea&cake` and `cake/tea` are
+  different categories, which overlap. So are `tea` and `tea/`.
+- Each row whose category overlaps that of a row above it is reported, even if that row was itself
+  reported for an overlap.
 - Extra columns and blank rows are ignored.
 - Seconds have at most three decimals. Rows that share a clip on some day have to agree on them.
 - Rows that share a clip each get their own plays, which are spaced as repeats of one clip.

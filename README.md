@@ -59,6 +59,15 @@ the same as its katakana. So `らーめん` competes with `ラーメン`, and bo
 comes first. Nothing is translated: `ramen`, `拉麺` and `ラーメン` are still three categories. Kana match
 like this in categories alone, so `たけ` and `タケ` are two shops, zones, screens or ids.
 
+A category's *parts* are what lies between the marks `/`, `・` and `&`, of either width, leaving out
+empty ones. They're compared as categories are. If two different categories share a part, the input
+is refused, even if those shops have no bookings:
+
+    shops.csv line 3: category "coffee/bakery" overlaps "coffee"
+
+If the shops compete, give them the same category. One such as `カフェ・喫茶` that overlaps no other is
+fine, however many shops have it.
+
 You can keep old rows as your record. A booking or a notice is *over* when its `from` and `until` are
 both valid dates, `until` isn't before `from`, and `until` is before the day being planned. It then
 counts as absent, whatever its other cells say. So its shop or zone may be gone, and another row may
@@ -102,7 +111,8 @@ src/rules.stet):
 counts, lengths, competitors, dates and zones. It's proved that it always passes.
 
 **Only tested:**
-- Reading the sheets, including which spellings count as one category, and so who competes.
+- Reading the sheets, including which spellings count as one category and which categories overlap,
+  and so who competes.
 - That a row that's over changes neither the loops, the preview nor the exit code.
 - Finding today's date and which clips are there, and the preview's text.
 - Who gets in when not everyone can: sheet order, the choice of separators, and how optional notices

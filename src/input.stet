@@ -84,13 +84,18 @@ fn is_file_name(name: Str) -> Bool {
 
 fn Draft.add_shop(edit self, row: Row) {
   name = new_name(row, "shop", @shops)
-  category: Text? = if row.is_blank("category") {
-    none
-  } else {
-    @categories.add(group_name(row, "category"))
+  category: Text? = if row.is_blank("category") { none } else { @add_category(row) }
+  @shops[key(name)] = Shop { name, category }
+}
+
+// One that's refused stays in `categories`, so later rows that overlap it are reported too.
+fn Draft.add_category(edit self, row: Row) -> Text {
+  category = @categories.add(group_name(row, "category"))
+  if @categories.first_overlap(category) is some(other) {
+    fail row.mistake("category", "overlaps \"{other}\"")
   }
 
-  @shops[key(name)] = Shop { name, category }
+  category
 }
 
 fn Draft.add_notice(edit self, row: Row) {
