@@ -1,26 +1,7 @@
 # Notes
 
 ## Open questions
-- **Who competes with whom?** Taken as: each shop has at most one category, and two different shops
-  of one category compete. If a shop straddles two categories, they have to be merged.
-- **Is a booking accepted for all its dates, or a day at a time?** Taken as a day at a time. One that's
-  running is dropped, and listed as not placed, on the day that a higher row or a required notice
-  starts and takes its time, or that its separators expire. Nothing warns of that beforehand.
-- **How hard should it look for separators?** Taken as: the earliest rows that fit, and no other
-  combination. In a 60 s loop, with rows A and B (rivals, 10 s each), C (40 s), D and E (10 s each),
-  it plays A, C and D. A full search would honor B's place in the sheet, and play A, B, D and E.
-- **Should `prepare` take a future day?** Taken as yes, to get the cards ready the night before. If
-  players read OUT directly, they show that day's clips at once.
-- **Is there a most that a loop may hold?** Taken as no. 200,000 plays take a few seconds to plan, and
-  billions run out of memory, with exit code 102, before any loop is changed.
-- **Does "placed first" mean priority or position?** Taken as priority: required notices get their
-  time before any booking. A loop also opens with one, but the rest are spread through it.
-- **May a booking run on only some of its screens?** Taken as no. If one screen can't take it, it's
-  on none.
-- **Should a booking be refused if its repeats can't be spaced?** Taken as no. It's accepted, and the
-  preview says that it plays back to back.
-- **Who removes a clip on the day that it expires?** The players know no dates, so somebody has to
-  run `prepare` again. The preview says on which day.
+None.
 
 ## Rules that must always hold
 1. An accepted booking plays exactly its promised number of times on every screen of its zones. Any
@@ -35,9 +16,18 @@
 9. Two shops whose categories match, or share a part, are never neighbors in a loop.
 
 ## Other rules that a user would notice
+- Each shop has at most one category, and two different shops of one category compete. If a shop
+  straddles two categories, they have to be merged.
+- A booking is accepted a day at a time. One that's running is dropped, and listed as not placed, on
+  the day that a higher row or a required notice starts and takes its time, or that its separators
+  expire. Nothing warns of that beforehand.
+- "Placed first" means that required notices get their time before any booking. A loop also opens with
+  one, but the rest are spread through it.
+- A booking whose repeats can't be spaced is accepted, and the preview says that it plays back to back.
 - If a booking needs later ones to separate it from its competitors, the earliest that fit are
   accepted with it, ahead of their turn. One that would need separators of its own is a last resort.
-  Not every combination of them is tried.
+  No other combination is tried. So a 60 s loop with rows A and B (rivals, 10 s each), C (40 s), D and
+  E (10 s each) plays A, C and D, though A, B, D and E would fit.
 - Optional notices can separate competitors. A later booking can't take their time, unless it does
   that job in their place.
 - The shortest optional notices do any separating. Then each turn at the spare time goes to the one
@@ -57,6 +47,8 @@
 - Extra columns and blank rows are ignored.
 - Seconds have at most three decimals. Rows that share a clip on some day have to agree on them.
 - Rows that share a clip each get their own plays, which are spaced as repeats of one clip.
+- There's no cap on a loop's plays. Billions run out of memory, with exit code 102, before any loop is
+  changed.
 - A screen's or a clip's name can't have a character that FAT forbids, or end in a dot.
 - A screen's name has at most 255 bytes. A copy's name that would be longer loses its middle.
 - A screen with nothing to play gets an empty folder. One that leaves screens.csv loses its folder,
@@ -68,4 +60,5 @@
 - Runs of `prepare` on one OUT take turns, and each reads the date and the sheets when its turn comes.
   So a new OUT is made, with no loops, even if the sheets are then refused.
 - If a clip changes while `prepare` is copying, it keeps the old loops and exits with 3.
-- `prepare` refuses a past day. For a future day, it still replaces the folders at once.
+- `prepare` refuses a past day. For a future day, it still replaces the folders at once, so players
+  that read OUT directly show that day's clips early.
