@@ -23,7 +23,8 @@ None.
   expire. Nothing warns of that beforehand.
 - "Placed first" means that required notices get their time before any booking. A loop also opens with
   one, but the rest are spread through it.
-- A booking whose repeats can't be spaced is accepted, and the preview says that it plays back to back.
+- A booking whose repeats can't be spaced is accepted, and the preview says that it plays back to
+  back.
 - If a booking needs later ones to separate it from its competitors, the earliest that fit are
   accepted with it, ahead of their turn. One that would need separators of its own is a last resort.
   No other combination is tried. So a 60 s loop with rows A and B (rivals, 10 s each), C (40 s), D and
@@ -40,6 +41,7 @@ None.
   `preview` doesn't open the clips.
 - Names and ids match whatever their case, spaces, invisible characters or character width. A clip's
   name has to be exact. Ids are unique across notices and bookings.
+- In a category, a voicing mark that's typed apart joins its letter, so `ハ゜ン` is `パン`, as `ﾊﾟﾝ` is.
 - A category's marks and the order of its parts count, so `tea/cake`, `tea&cake` and `cake/tea` are
   different categories, which overlap. So are `tea` and `tea/`.
 - Each row whose category overlaps that of a row above it is reported, even if that row was itself

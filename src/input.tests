@@ -165,6 +165,10 @@ test "in a category, each hiragana is the same as its katakana, and as no other"
   }
 }
 
+test "in a category, a voicing mark that's typed apart joins its letter" {
+  expect shown_after("パン", each("は゜ん", "ハ゜ン", "ﾊﾟﾝ")) == "パン"
+}
+
 test "a category in another script, or with another sound, is another category" {
   (first, second) =
     each(("ramen", "ラーメン"), ("拉麺", "らーめん"), ("ramen", "拉麺"), ("ぱん", "ﾊﾞﾝ"))
