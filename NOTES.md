@@ -14,13 +14,18 @@ None.
 7. No folder is left half replaced, and the manager's own files are never changed.
 8. Adding or deleting a row that's over never changes a day's loops, its preview or its exit code.
 9. Two shops whose categories match, or share a part, are never neighbors in a loop.
+10. With every clip there, the outlook agrees with `preview` on each day of its range: who's placed,
+    why not, and the time unbooked.
+11. With every clip there, a screen's loop changes only where the outlook says `new loop` or
+    `no loops`.
+12. The outlook writes no files.
 
 ## Other rules that a user would notice
 - Each shop has at most one category, and two different shops of one category compete. If a shop
   straddles two categories, they have to be merged.
 - A booking is accepted a day at a time. One that's running is dropped, and listed as not placed, on
   the day that a higher row or a required notice starts and takes its time, or that its separators
-  expire. Nothing warns of that beforehand.
+  expire. `outlook` shows that beforehand.
 - "Placed first" means that required notices get their time before any booking. A loop also opens with
   one, but the rest are spread through it.
 - A booking whose repeats can't be spaced is accepted, and the preview says that it plays back to
@@ -34,11 +39,12 @@ None.
 - The shortest optional notices do any separating. Then each turn at the spare time goes to the one
   with the fewest plays that still fits. A tie goes to the shorter, and then to the earlier row.
 - A booking or an optional notice whose clip is missing, empty or not a plain file isn't placed. A
-  required notice like that stops the run, as does one that doesn't fit.
+  required notice like that stops the run, as does one that doesn't fit. Neither stops `outlook`,
+  which plans as if those clips had arrived, and says `no loops` where the notices don't fit.
 - A mistake in any row that isn't over stops the run for every screen. The old loops then stay,
   expired clips and all, until it's mended.
 - A clip that's a link out of `clips/` stops the run. One that can't be read stops `prepare`, but
-  `preview` doesn't open the clips.
+  `preview` and `outlook` don't open the clips.
 - Names and ids match whatever their case, spaces, invisible characters or character width. A clip's
   name has to be exact. Ids are unique across notices and bookings.
 - In a category, a voicing mark that's typed apart joins its letter, so `ハ゜ン` is `パン`, as `ﾊﾟﾝ` is.
@@ -64,3 +70,11 @@ None.
 - If a clip changes while `prepare` is copying, it keeps the old loops and exits with 3.
 - `prepare` refuses a past day. For a future day, it still replaces the folders at once, so players
   that read OUT directly show that day's clips early.
+- `outlook` reads the sheets once, for its first day. So a mistake in a row that ends within the range
+  stops it, though `preview` would let that row off on the later days.
+- `outlook` refuses an `--until` before the first day without reading the sheets.
+- A clip that stops `outlook` does so before anything is printed. Of several, it names the one that's
+  needed first. It doesn't look at the clips of rows with no day in the range.
+- The outlook's missing clips are in order of the first day that needs them, and then of the first row
+  that needs them on it, notices before bookings.
+- The outlook's counts have no commas, as in `1096 of 1096 days`.
