@@ -35,6 +35,10 @@ pub fn optional(id: Str, plays: Int = 1, seconds: Int = 10) -> Item {
   item(id, :optional_notice, plays, seconds)
 }
 
+pub fn during(first: Int, last: Int, row: Item) -> Item {
+  Item { ..row, first_day: january(first), last_day: january(last) }
+}
+
 // A small cast for generated loops, so that shops and categories often repeat.
 pub table Cast  | id: Str | category: Str {
   ramen_a       | "A1"    | "ramen"

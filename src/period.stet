@@ -1,0 +1,19 @@
+// Runs of days, and how the rows' dates cut them into stretches.
+import time { Date }
+import ./mall { Mall }
+
+// Both days are included.
+pub data Period { first: Date, last: Date } where first <= last
+
+// Cuts it wherever a row starts or has expired, so that one plan serves for each stretch.
+pub fn Period.stretches(self, mall: Mall) -> List<Period> {
+  var stretches = List<Period>(), first = @first
+  while mall.next_change(first) is some(next) and next <= @last {
+    last = next.plus_days(-1) else panic("a day that follows another isn't the first of all")
+    stretches.push(Period { first, last })
+    first = next
+  }
+
+  stretches.push(Period { first, last: @last })
+  stretches
+}

@@ -1,0 +1,28 @@
+import ./mall { Item }
+import ./samples { booking, during, january, optional }
+
+fn days(first: Int, last: Int) -> Period { Period { first: january(first), last: january(last) } }
+
+test "a stretch begins on the first day, when a row starts, and after one ends" {
+  mall = Mall {
+    screens: [],
+    items: [
+      during(20, 25, booking("A", none)),
+      during(12, 19, optional("N")),
+      during(12, 12, booking("B", none)),
+    ],
+  }
+
+  expect days(10, 31).stretches(mall)
+    == [days(10, 11), days(12, 12), days(13, 19), days(20, 25), days(26, 31)]
+  expect days(13, 20).stretches(mall) == [days(13, 19), days(20, 20)]
+  expect days(20, 25).stretches(mall) == [days(20, 25)]
+}
+
+test "a period may run from the first date of all to the last" {
+  first = Date { year: 0, month: 1, day: 1 }
+  last = Date { year: 9999, month: 12, day: 31 }
+  mall = Mall { screens: [], items: [Item { ..optional("N"), first_day: first, last_day: last }] }
+  always = Period { first, last }
+  expect always.stretches(mall) == [always]
+}
