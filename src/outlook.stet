@@ -1,0 +1,77 @@
+// What the plans will be over the days ahead, if every clip arrives.
+import time { Date }
+import ./admission { Unplaced }
+import ./audit { Loop }
+import ./mall { Mall }
+import ./period { Period }
+import ./plan { Plan }
+import ./rules { have_own_ids }
+
+pub data Outlook { range: Period, stretches: List<Stretch> }
+
+// Days that all have the same plan.
+pub data Stretch { days: Period, outcome: Outcome }
+
+// There are no loops if a required notice doesn't fit.
+pub type Outcome = no_loops(notice: Unplaced) | planned(Summary)
+
+// `placed` has the ids of the bookings that play.
+pub data Summary { screens: List<ScreenSummary>, placed: Set<Text>, refused: List<Unplaced> }
+
+// `unbooked` is in milliseconds.
+pub data ScreenSummary { name: Text, unbooked: Int, has_new_loop: Bool }
+
+pub fn Outlook.new(mall: Mall, range: Period) -> Outlook {
+  proved require have_own_ids(mall.items)
+
+  Outlook { range, stretches: plan_stretches(mall, range) }
+}
+
+fn plan_stretches(mall: Mall, range: Period) -> List<Stretch> {
+  proved require have_own_ids(mall.items)
+
+  var stretches = List<Stretch>(), previous = List<Loop>()
+  for days in range.stretches(mall) {
+    plan = plan_with_every_clip(mall, days.first) catch notice {
+      stretches.push(Stretch { days, outcome: :no_loops(notice) })
+      previous = []
+      continue
+    }
+
+    stretches.push(Stretch { days, outcome: :planned(summarize(plan, previous)) })
+    previous = plan.loops
+  }
+
+  stretches
+}
+
+// A plan keeps a copy of its mall, so this one gets just the day's rows.
+fn plan_with_every_clip(mall: Mall, day: Date) -> Plan {
+  proved require have_own_ids(mall.items)
+
+  items = mall.items.filter(item => item.runs_on(day))
+  clips = Set.of(items.map(item => item.clip))
+  Plan(Mall { screens: mall.screens, items }, day, clips)
+}
+
+fn summarize(plan: Plan, previous: [Loop]) -> Summary {
+  var screens = List<ScreenSummary>(), placed = Set<Text>()
+  for at, made in plan.loops {
+    screens.push(ScreenSummary {
+      name: made.screen.name,
+      unbooked: unbooked(made),
+      has_new_loop: previous.get(at) != made,
+    })
+
+    for play in made.plays {
+      if play.kind is :booking(_) { placed.add(play.id) }
+    }
+  }
+
+  Summary { screens, placed, refused: plan.unplaced }
+}
+
+fn unbooked(made: Loop) -> Int {
+  made.screen.limit
+    - made.plays.sum(play => if play.kind is :optional_notice { 0 } else { play.length })
+}

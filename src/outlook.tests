@@ -1,0 +1,59 @@
+import ./mall { Item, Screen }
+import ./samples { booking, during, january, optional, required, screen }
+
+fn for_january(screens: [Screen], items: [Item]) -> Outlook {
+  Outlook(Mall { screens, items }, Period { first: january(1), last: january(31) })
+}
+
+// For each stretch, its first day, and each screen's unbooked seconds and loop.
+fn Outlook.sketch(self) -> List<Text> {
+  @stretches.map(stretch => {
+    :planned(summary) = stretch.outcome else return "{stretch.days.first.day}: no loops"
+    screens = summary.screens.map(
+      on => "{on.unbooked / 1000} {if on.has_new_loop { "new" } else { "same" }}"
+    )
+    "{stretch.days.first.day}: {screens.join(", ")}"
+  })
+}
+
+test "only the screens whose plays change get a new loop" {
+  items = [booking("A", none), during(10, 19, booking("B", none, 2))]
+  expect for_january([screen(60), screen(60, "west")], items).sketch()
+    == ["1: 50 new, 60 new", "10: 30 new, 60 same", "20: 50 new, 60 same"]
+}
+
+test "an optional notice changes the loop, but its time stays unbooked" {
+  items = [during(1, 9, optional("O", 5)), required("N")]
+  expect for_january([screen(60)], items).sketch() == ["1: 50 new", "10: 50 new"]
+}
+
+test "a refused booking begins a stretch, but takes no time and changes no loop" {
+  items = [booking("A", none), during(10, 31, booking("B", none, 6))]
+  expect for_january([screen(60)], items).sketch() == ["1: 50 new", "10: 50 same"]
+}
+
+test "another row with the same clip makes a new loop" {
+  renewal = Item { ..during(10, 31, booking("A1", none)), id: "A2" }
+  expect for_january([screen(60)], [during(1, 9, booking("A1", none)), renewal]).sketch()
+    == ["1: 50 new", "10: 50 new"]
+}
+
+test "every loop is new after a stretch with none, even an empty one" {
+  items = [required("N"), during(10, 10, required("Drill", 6))]
+  expect for_january([screen(60), screen(60, "west")], items).sketch()
+    == ["1: 50 new, 60 new", "10: no loops", "11: 50 new, 60 new"]
+}
+
+// Once N has ended, D is needed to keep A from B in the west, and so is accepted ahead of C.
+test "the same rows in another order make a new loop" {
+  screens = [screen(60), screen(60, "west")]
+  items: List<Item> = [
+    Item { ..during(1, 9, required("N", 2)), zones: ["west"] },
+    Item { ..booking("A", "ramen"), zones: ["west"] },
+    Item { ..booking("B", "ramen"), zones: ["west"] },
+    booking("C", none, 2),
+    Item { ..booking("D", none, 2), zones: ["east", "west"] },
+  ]
+
+  expect for_january(screens, items).sketch() == ["1: 20 new, 0 new", "10: 20 new, 20 new"]
+}
