@@ -2,12 +2,12 @@
 import time { Date }
 import ./admission { Unplaced }
 import ./audit { Loop }
-import ./mall { Mall }
+import ./mall { Item, Mall }
 import ./period { Period }
 import ./plan { Plan }
 import ./rules { have_own_ids }
 
-pub data Outlook { range: Period, stretches: List<Stretch> }
+pub data Outlook { range: Period, stretches: List<Stretch>, bookings: List<Tally> }
 
 // Days that all have the same plan.
 pub data Stretch { days: Period, outcome: Outcome }
@@ -21,10 +21,20 @@ pub data Summary { screens: List<ScreenSummary>, placed: Set<Text>, refused: Lis
 // `unbooked` is in milliseconds.
 pub data ScreenSummary { name: Text, unbooked: Int, has_new_loop: Bool }
 
+// How a booking fares on its days in the range. `dropped_on` is the first on which it isn't placed
+// though it was the day before.
+pub data Tally { booking: Item, days: Int, days_placed: Int, dropped_on: Date? }
+
+pub fn Tally.is_placed_in_full(self) -> Bool { @days_placed == @days }
+
 pub fn Outlook.new(mall: Mall, range: Period) -> Outlook {
   proved require have_own_ids(mall.items)
 
-  Outlook { range, stretches: plan_stretches(mall, range) }
+  stretches = plan_stretches(mall, range)
+  bookings = mall.items
+    .filter(item => item.kind is :booking(_) and range.has_day_of(item))
+    .map(booking => tally(booking, stretches))
+  Outlook { range, stretches, bookings }
 }
 
 fn plan_stretches(mall: Mall, range: Period) -> List<Stretch> {
@@ -74,4 +84,23 @@ fn summarize(plan: Plan, previous: [Loop]) -> Summary {
 fn unbooked(made: Loop) -> Int {
   made.screen.limit
     - made.plays.sum(play => if play.kind is :optional_notice { 0 } else { play.length })
+}
+
+fn Stretch.places(self, booking: Item) -> Bool {
+  @outcome is :planned(summary) and summary.placed.has(booking.id)
+}
+
+fn tally(booking: Item, stretches: [Stretch]) -> Tally {
+  var days = 0, days_placed = 0, dropped_on: Date? = none
+  for stretch in stretches {
+    if not booking.runs_on(stretch.days.first) { continue }
+    days += stretch.days.count()
+    if stretch.places(booking) {
+      days_placed += stretch.days.count()
+    } else if days_placed > 0 and dropped_on is none {
+      dropped_on = stretch.days.first
+    }
+  }
+
+  Tally { booking, days, days_placed, dropped_on }
 }

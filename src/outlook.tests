@@ -57,3 +57,20 @@ test "the same rows in another order make a new loop" {
 
   expect for_january(screens, items).sketch() == ["1: 20 new, 0 new", "10: 20 new, 20 new"]
 }
+
+fn last_tally(items: [Item]) -> (Int, Int, Date?) {
+  found = for_january([screen(10)], items).bookings.last() else panic("there's a booking")
+  (found.days_placed, found.days, found.dropped_on)
+}
+
+test "a booking that's pushed out twice is dropped on the first time" {
+  higher = [during(10, 11, booking("A", none)), during(20, 20, required("N", 2))]
+  expect last_tally(higher + [booking("B", none)]) == (28, 31, january(10))
+}
+
+test "a booking is only dropped once it has been placed" {
+  higher = [during(1, 9, booking("A", none)), during(20, 31, booking("B", none))]
+  expect last_tally(higher + [during(5, 9, booking("C", none))]) == (0, 5, none)
+  expect last_tally(higher + [during(5, 19, booking("C", none))]) == (10, 15, none)
+  expect last_tally(higher + [during(5, 20, booking("C", none))]) == (10, 16, january(20))
+}

@@ -1,9 +1,15 @@
 // Runs of days, and how the rows' dates cut them into stretches.
 import time { Date }
-import ./mall { Mall }
+import ./mall { Item, Mall }
 
 // Both days are included.
 pub data Period { first: Date, last: Date } where first <= last
+
+pub fn Period.count(self) -> Int { @last.day_number() - @first.day_number() + 1 }
+
+pub fn Period.has_day_of(self, item: Item) -> Bool {
+  item.first_day <= @last and item.runs_on(max(@first, item.first_day))
+}
 
 // Cuts it wherever a row starts or has expired, so that one plan serves for each stretch.
 pub fn Period.stretches(self, mall: Mall) -> List<Period> {

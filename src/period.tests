@@ -1,4 +1,3 @@
-import ./mall { Item }
 import ./samples { booking, during, january, optional }
 
 fn days(first: Int, last: Int) -> Period { Period { first: january(first), last: january(last) } }
@@ -24,5 +23,11 @@ test "a period may run from the first date of all to the last" {
   last = Date { year: 9999, month: 12, day: 31 }
   mall = Mall { screens: [], items: [Item { ..optional("N"), first_day: first, last_day: last }] }
   always = Period { first, last }
-  expect always.stretches(mall) == [always]
+  expect always.stretches(mall) == [always] and always.count() == 3_652_425
+}
+
+test "a row has a day in a period even if they only share a first or a last day" {
+  (first, last, has_day) =
+    each((1, 9, false), (1, 10, true), (1, 31, true), (20, 31, true), (21, 31, false))
+  expect days(10, 20).has_day_of(during(first, last, booking("A", none))) == has_day
 }
