@@ -1,11 +1,15 @@
 // signloop preview MALL [--date DAY]
 // signloop prepare MALL OUT [--date DAY]
+// signloop outlook MALL [--date DAY] [--until DAY]
 import cli
 import io
 import time { Date }
 import ./admission { Unplaced }
 import ./folders
 import ./input { Invalid }
+import ./outlook { Outlook }
+import ./outlook_report
+import ./period { Period }
 import ./plan { Plan }
 import ./report
 import ./source
@@ -22,13 +26,20 @@ data Options { command: Command }
 type Command =
   | preview(mall: cli.File, When)  // show each screen's loop, and what couldn't be placed
   | prepare(mall: cli.File, out: cli.File, When)  // also replace the folders in OUT/screens
+  | outlook(mall: cli.File, Range)  // show who's placed on the days ahead, if every clip arrives
 
 data When {
   date: Date?,  // the day on which the loops will play, if it isn't today in Tokyo
 }
 
+data Range {
+  date: Date?,   // the first day, if it isn't today in Tokyo
+  until: Date?,  // the last day, if it isn't the last that's booked
+}
+
 Options is cli.Cli { command as "COMMAND" }
 When is cli.Cli { date as "--date YYYY-MM-DD" }
+Range is cli.Cli { date as "--date YYYY-MM-DD", until as "--until YYYY-MM-DD" }
 
 table Exit      | code: u8 {
   all_placed    | 0
@@ -82,10 +93,26 @@ fn prepare(folder: Path, out: Path, date: Date?) -> Exit {
   exit
 }
 
+fn look_ahead(folder: Path, first: Date, until: Date?) -> Exit {
+  claim never uses files except [files.read]
+
+  if until is some(day) and day < first {
+    fail Invalid { problems: ["--until {day} is before the first day, {first}"] }
+  }
+
+  mall = source.read_mall(folder, first)
+  range = Period { first, last: until else mall.last_booked_day() else first }
+  ahead = Outlook(mall, range)
+  Console.print(outlook_report.describe(ahead).trim_end())
+  if ahead.stretches.any(stretch => stretch.outcome is :no_loops(_)) { return :bad_input }
+  if ahead.bookings.all(each => each.is_placed_in_full()) { :all_placed } else { :some_unplaced }
+}
+
 fn run(command: Command) -> Exit {
   match command {
     :preview(mall, when) => preview(mall.path(), when.date else today_in_tokyo())
     :prepare(mall, out, when) => prepare(mall.path(), out.path(), when.date)
+    :outlook(mall, range) => look_ahead(mall.path(), range.date else today_in_tokyo(), range.until)
   }
 }
 

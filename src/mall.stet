@@ -47,6 +47,10 @@ pub fn Item.runs_on(self, day: Date) -> Bool {
 
 pub fn Item.is_for(self, screen: Screen) -> Bool { @zones.has(screen.zone) }
 
+pub fn Mall.last_booked_day(self) -> Date? {
+  @items.filter_map(item => if item.kind is :booking(_) { item.last_day } else { none }).max()
+}
+
 // Returns the first day after `day` on which something starts or has expired.
 pub fn Mall.next_change(self, day: Date) -> Date? {
   @items.filter_map(item => item.next_change(day)).min()

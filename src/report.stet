@@ -82,7 +82,7 @@ fn summary(plan: Plan) -> Text {
   text
 }
 
-fn owner(item: Item) -> Text {
+pub fn owner(item: Item) -> Text {
   match item.kind {
     :required_notice => "required notice"
     :optional_notice => "optional notice"
@@ -94,6 +94,6 @@ fn owner(item: Item) -> Text {
   }
 }
 
-fn seconds(milliseconds: Int) -> Text {
+pub fn seconds(milliseconds: Int) -> Text {
   "{Seconds.units(milliseconds).text().without_trailing_zeros()} s"
 }
