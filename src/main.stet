@@ -102,10 +102,10 @@ fn look_ahead(folder: Path, first: Date, until: Date?) -> Exit {
 
   mall = source.read_mall(folder, first)
   range = Period { first, last: until else mall.last_booked_day() else first }
-  ahead = Outlook(mall, range)
+  ahead = Outlook(mall, range, source.usable_clips(folder, range.rows_as_needed(mall)))
   Console.print(outlook_report.describe(ahead).trim_end())
-  if ahead.stretches.any(stretch => stretch.outcome is :no_loops(_)) { return :bad_input }
-  if ahead.bookings.all(each => each.is_placed_in_full()) { :all_placed } else { :some_unplaced }
+  if not ahead.always_has_loops() { return :bad_input }
+  if ahead.lacks_nothing() { :all_placed } else { :some_unplaced }
 }
 
 fn run(command: Command) -> Exit {

@@ -803,3 +803,40 @@ test "the outlook's first day decides which rows are over" with scenarios {
     expect run_command("outlook mall --date 2027-01-16").exit_code == 0
   })
 }
+
+test "the outlook plans as if missing clips had arrived, and lists them" with scenarios {
+  with_mall(() => {
+    write_rows("screens", ["gate,east,60"])
+    write_rows("shops", ["Tora,ramen", "Books,", "Metro,coffee"])
+    write_rows("notices", ["N1,n.png,10,1,east,2999-01-15,,yes"])
+    write_rows("bookings", [
+      "B1,Tora,a.mp4,15,1,east,2999-01-15,2999-01-31",
+      "B2,Books,z.mp4,10,1,east,2999-01-15,2999-01-31",
+      "B3,Books,z.mp4,10,1,east,2999-01-01,2999-01-14",
+      "B4,Metro,late.mp4,10,1,east,2999-01-21,2999-01-31",
+    ])
+    write_file("mall/clips/a.mp4", "")
+    expect run_command("outlook mall --date 2999-01-10 --until 2999-01-20") == CommandResult {
+      exit_code: 1,
+      stdout: """
+        2999-01-10 to 2999-01-14: placed 1 of 1 booking
+          gate: 50 s unbooked, new loop
+        2999-01-15 to 2999-01-20: placed 2 of 2 bookings
+          gate: 25 s unbooked, new loop
+
+        Bookings:
+          B1, Tora (ramen): 6 of 6 days
+          B2, Books: 6 of 6 days
+          B3, Books: 5 of 5 days
+
+        Missing clips:
+          clips/z.mp4, needed on 2999-01-10
+          clips/n.png, needed on 2999-01-15
+          clips/a.mp4, needed on 2999-01-15
+
+        Placed 3 of 3 bookings in full from 2999-01-10 to 2999-01-20.
+
+        """,
+    }
+  })
+}

@@ -7,7 +7,12 @@ import ./period { Period }
 import ./plan { Plan }
 import ./rules { have_own_ids }
 
-pub data Outlook { range: Period, stretches: List<Stretch>, bookings: List<Tally> }
+pub data Outlook {
+  range: Period,
+  stretches: List<Stretch>,
+  bookings: List<Tally>,
+  missing_clips: List<MissingClip>,
+}
 
 // Days that all have the same plan.
 pub data Stretch { days: Period, outcome: Outcome }
@@ -27,14 +32,25 @@ pub data Tally { booking: Item, days: Int, days_placed: Int, dropped_on: Date? }
 
 pub fn Tally.is_placed_in_full(self) -> Bool { @days_placed == @days }
 
-pub fn Outlook.new(mall: Mall, range: Period) -> Outlook {
+pub data MissingClip { name: Text, needed_on: Date }
+
+// `clips` has the names of the files that are there already.
+pub fn Outlook.new(mall: Mall, range: Period, clips: Set<Text>) -> Outlook {
   proved require have_own_ids(mall.items)
 
   stretches = plan_stretches(mall, range)
   bookings = mall.items
     .filter(item => item.kind is :booking(_) and range.has_day_of(item))
     .map(booking => tally(booking, stretches))
-  Outlook { range, stretches, bookings }
+  Outlook { range, stretches, bookings, missing_clips: find_missing(mall, range, clips) }
+}
+
+pub fn Outlook.always_has_loops(self) -> Bool {
+  @stretches.all(stretch => stretch.outcome is :planned(_))
+}
+
+pub fn Outlook.lacks_nothing(self) -> Bool {
+  @bookings.all(each => each.is_placed_in_full()) and @missing_clips.is_empty()
 }
 
 fn plan_stretches(mall: Mall, range: Period) -> List<Stretch> {
@@ -103,4 +119,15 @@ fn tally(booking: Item, stretches: [Stretch]) -> Tally {
   }
 
   Tally { booking, days, days_placed, dropped_on }
+}
+
+fn find_missing(mall: Mall, range: Period, clips: Set<Text>) -> List<MissingClip> {
+  var missing = Map<Text, MissingClip>()
+  for item in range.rows_as_needed(mall) {
+    if not clips.has(item.clip) and not missing.has(item.clip) {
+      missing[item.clip] = MissingClip { name: item.clip, needed_on: range.first_day_of(item) }
+    }
+  }
+
+  missing.values()
 }

@@ -2,7 +2,7 @@ import ./mall { Item, Screen }
 import ./samples { booking, during, january, optional, required, screen }
 
 fn for_january(screens: [Screen], items: [Item]) -> Outlook {
-  Outlook(Mall { screens, items }, Period { first: january(1), last: january(31) })
+  Outlook(Mall { screens, items }, Period { first: january(1), last: january(31) }, Set())
 }
 
 // For each stretch, its first day, and each screen's unbooked seconds and loop.

@@ -8,6 +8,11 @@ pub fn describe(ahead: Outlook) -> Text {
     sections.push("Bookings:\n" + ahead.bookings.map(describe_booking).join(""))
   }
 
+  if not ahead.missing_clips.is_empty() {
+    lines = ahead.missing_clips.map(clip => "  clips/{clip.name}, needed on {clip.needed_on}\n")
+    sections.push("Missing clips:\n" + lines.join(""))
+  }
+
   sections.push(last_line(ahead))
   sections.join("\n")
 }

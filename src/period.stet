@@ -8,7 +8,14 @@ pub data Period { first: Date, last: Date } where first <= last
 pub fn Period.count(self) -> Int { @last.day_number() - @first.day_number() + 1 }
 
 pub fn Period.has_day_of(self, item: Item) -> Bool {
-  item.first_day <= @last and item.runs_on(max(@first, item.first_day))
+  item.first_day <= @last and item.runs_on(@first_day_of(item))
+}
+
+pub fn Period.first_day_of(self, item: Item) -> Date { max(@first, item.first_day) }
+
+// The rows with a day in it, in order of their first such day. Ties stay in the mall's order.
+pub fn Period.rows_as_needed(self, mall: Mall) -> List<Item> {
+  mall.items.filter(item => @has_day_of(item)).sorted_by(item => @first_day_of(item))
 }
 
 // Cuts it wherever a row starts or has expired, so that one plan serves for each stretch.

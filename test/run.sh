@@ -101,6 +101,15 @@ ln -s ../../papers/map.pdf mall/clips/tora.mp4
 expect_exit 2 "$PROGRAM" prepare mall cards --date 2999-02-01
 expect_folder '001_非常口.png 002_非常口.png'
 
+# It stops the outlook just as it stops the preview, but only if a day in the range needs it.
+expect_exit 2 "$PROGRAM" preview mall --date 2027-01-01
+mv err preview-err
+expect_exit 2 "$PROGRAM" outlook mall --date 2026-12-01 --until 2027-01-01
+cmp err preview-err
+[ ! -s out ]
+expect_exit 0 "$PROGRAM" outlook mall --date 2026-12-01 --until 2026-12-31
+expect_exit 0 "$PROGRAM" outlook --until 9999-12-31 --date 2999-03-01 mall
+
 expect_exit 2 "$PROGRAM" preview missing
 expect_text err 'no such file or folder'
 
