@@ -5,9 +5,10 @@ import server/scenarios {
   CommandResult, check_concurrent, main_host, move_clock, read_file, remove_file, run_command,
   write_file,
 }
+import ./daily
 import ./mall { Item, Mall }
 import ./model
-import ./samples { has_rivals_together, ids, january, random_mall }
+import ./samples { during, has_rivals_together, ids, january, random_mall, required }
 
 const screens = "screen,zone,seconds\ngate,east,60\nhall,west,30\n"
 const shops = "shop,category\nMenya,ramen\nTora,ramen\n本屋,\n"
@@ -838,5 +839,47 @@ test "the outlook plans as if missing clips had arrived, and lists them" with sc
 
         """,
     }
+  })
+}
+
+// Its rows often share a clip, and a long drill may leave it with no loops for a few days.
+fn changing_mall(edit rng: random.Rng) -> Mall {
+  drawn = random_mall(edit rng)
+  var items = drawn.items.filter(item => item.runs_on(item.first_day))
+  start = 8 + rng.below(12)
+  if rng.chance(0.5) {
+    items.push(during(start, start + rng.below(3), required("Drill", 1, 50)))
+  }
+
+  for edit item in items { item.clip = "{item.length}-{rng.below(3)}.mp4" }
+  Mall { ..drawn, items }
+}
+
+test "the outlook agrees with each day's preview, and writes nothing" (seed: Int) with scenarios {
+  var rng = random.new(seed)
+  with_mall(() => {
+    mall = changing_mall(edit rng)
+    write_mall(mall)
+    first = 1 + rng.below(19)
+    last = first + rng.below(13)
+    var previews = List<daily.Preview>()
+    for day in first..=last {
+      previews.push(daily.Preview { day, said: run_command("preview mall --date {january(day)}") })
+    }
+
+    command = "outlook mall --date {january(first)} --until {january(last)}"
+    before = main_host().edit_disk(disk => copy disk.files)
+    expect run_command(command) == daily.outlook(mall, previews, [])
+    expect main_host().edit_disk(disk => disk.files == before)
+
+    var absent = List<Text>()
+    for clip in Set.of(mall.items.map(item => item.clip)) {
+      if rng.chance(0.5) { continue }
+      absent.push(clip)
+      remove_file("mall/clips/{clip}")
+      if rng.chance(0.5) { write_file("mall/clips/{clip}", "") }
+    }
+
+    expect run_command(command) == daily.outlook(mall, previews, absent)
   })
 }
