@@ -53,10 +53,31 @@ pub fn Mall.last_booked_day(self) -> Date? {
 
 // Returns the first day after `day` on which something starts or has expired.
 pub fn Mall.next_change(self, day: Date) -> Date? {
-  @items.filter_map(item => item.next_change(day)).min()
+  claim if result is some(next) { day < next }
+  claim every item in @items {
+    every later: Date {
+      if day <= later and not (result is some(next) and next <= later) {
+        item.runs_on(later) == item.runs_on(day)
+      }
+    }
+  }
+
+  soonest = @items.filter_map(item => item.next_change(day)).min()
+  prove every item in @items {
+    if item.next_change(day) is some(own) { soonest is some(next) and next <= own }
+  }
+
+  soonest
 }
 
 fn Item.next_change(self, day: Date) -> Date? {
+  claim if result is some(next) { day < next }
+  claim every later: Date {
+    if day <= later and not (result is some(next) and next <= later) {
+      @runs_on(later) == @runs_on(day)
+    }
+  }
+
   if day < @first_day { return @first_day }
   last = try @last_day
   if day <= last { last.plus_days(1) } else { none }

@@ -1,13 +1,18 @@
 // Runs of days, and how the rows' dates cut them into stretches.
 import time { Date }
 import ./mall { Item, Mall }
+import ./rules { is_current }
 
 // Both days are included.
 pub data Period { first: Date, last: Date } where first <= last
 
+pub spec fn Period.has(self, day: Date) -> Bool { @first <= day <= @last }
+
 pub fn Period.count(self) -> Int { @last.day_number() - @first.day_number() + 1 }
 
 pub fn Period.has_day_of(self, item: Item) -> Bool {
+  claim result == any day: Date { @has(day) and is_current(item, day) }
+
   item.first_day <= @last and item.runs_on(@first_day_of(item))
 }
 
@@ -18,10 +23,30 @@ pub fn Period.rows_as_needed(self, mall: Mall) -> List<Item> {
   mall.items.filter(item => @has_day_of(item)).sorted_by(item => @first_day_of(item))
 }
 
+// No row starts or expires partway through it.
+pub spec fn Period.is_steady(self, items: [Item]) -> Bool {
+  every item in items {
+    every day: Date {
+      if @has(day) { is_current(item, day) == is_current(item, @first) }
+    }
+  }
+}
+
 // Cuts it wherever a row starts or has expired, so that one plan serves for each stretch.
 pub fn Period.stretches(self, mall: Mall) -> List<Period> {
+  // Each of its days is in exactly one stretch, and no other day is in any.
+  claim every day: Date { result.count(stretch => stretch.has(day)) == Int(@has(day)) }
+  claim every stretch in result { stretch.is_steady(mall.items) }
+
   var stretches = List<Period>(), first = @first
   while mall.next_change(first) is some(next) and next <= @last {
+    invariant @first <= first <= @last
+    invariant every day: Date {
+      stretches.count(stretch => stretch.has(day)) == Int(@first <= day < first)
+    }
+
+    invariant every stretch in stretches { stretch.is_steady(mall.items) }
+
     last = next.plus_days(-1) else panic("a day that follows another isn't the first of all")
     stretches.push(Period { first, last })
     first = next

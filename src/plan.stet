@@ -7,7 +7,7 @@ import ./admission {
 }
 import ./audit { Loop, is_owed, keeps_rules }
 import ./lineup { Lineup }
-import ./mall { Item, Mall }
+import ./mall { Item, Mall, Screen }
 import ./rules {
   has_its_plays, have_own_ids, is_current, is_in_zone, is_part_of, keeps_rivals_apart,
   part_has_own_ids,
@@ -74,6 +74,14 @@ pub fn Plan.new(mall: Mall, day: Date, clips: Set<Text>) -> Plan {
     every each in result.unplaced { (each.obstacle is :no_clip) == not clips.has(each.item.clip) }
   }
 
+  // With every clip there, nothing matters but the screens and the day's rows.
+  spec has_every_clip = today.all(item => clips.has(item.clip))
+  claim if succeeds and has_every_clip {
+    plain_plan(mall.screens, today) == :made(result.loops, result.unplaced)
+  }
+
+  claim if fails notice and has_every_clip { plain_plan(mall.screens, today) == :stopped(notice) }
+
   // Planning always ends. The audit always passes, and nothing else panics.
   claim terminates
   claim never panics
@@ -97,17 +105,36 @@ pub fn Plan.new(mall: Mall, day: Date, clips: Set<Text>) -> Plan {
   }
 
   prove current == today
+  prove if has_every_clip { ready == today and unplaced.is_empty() }
   proof ready_is_part_of_today(mall, day, clips)
   var lineups = admit_notices(mall.screens, ready)
   spec (with_notices, without_clips) = (lineups, unplaced)
   refused = admit_bookings(edit lineups, ready)
   spec stages = Stages { ready, without_clips, with_notices, refused, lineups }
   unplaced.append(refused)
-  loops = lineups.map(lineup => finish(lineup))
+  loops = finish_all(lineups)
   left_out = ids_of(unplaced)
   proof audit_passes(mall, day, stages, loops, left_out)
   if not keeps_rules(mall, day, loops, left_out) { panic("a loop failed its audit") }
   Plan { mall, day, loops, unplaced }
+}
+
+pub type PlainPlan = stopped(notice: Unplaced) | made(loops: List<Loop>, refused: List<Unplaced>)
+
+// Planning that's given no day, clips or other rows, and so can't depend on them. Only claims use
+// it, to say that `preview` and `outlook` get the same plan.
+pub fn plain_plan(screens: [Screen], rows: [Item]) -> PlainPlan {
+  proved require have_own_ids(rows)
+
+  var lineups = admit_notices(screens, rows) catch notice { return :stopped(notice) }
+  refused = admit_bookings(edit lineups, rows)
+  :made(finish_all(lineups), refused)
+}
+
+fn finish_all(lineups: [Lineup]) -> List<Loop> {
+  proved require every lineup in lineups { lineup.has_sound_fillers() and lineup.is_uncrowded() }
+
+  lineups.map(lineup => finish(lineup))
 }
 
 fn finish(lineup: Lineup) -> Loop {
