@@ -1,11 +1,13 @@
 // What the plans will be over the days ahead, if every clip arrives.
+part proofs/outlook
+
 import time { Date }
 import ./admission { Unplaced }
 import ./audit { Loop }
 import ./mall { Item, Mall }
 import ./period { Period }
-import ./plan { Plan }
-import ./rules { have_own_ids }
+import ./plan { PlainPlan, Plan, plain_plan }
+import ./rules { have_own_ids, is_current }
 
 pub data Outlook {
   range: Period,
@@ -38,6 +40,33 @@ pub data MissingClip { name: Text, needed_on: Date }
 pub fn Outlook.new(mall: Mall, range: Period, clips: Set<Text>) -> Outlook {
   proved require have_own_ids(mall.items)
 
+  // Each day of the range is in one stretch, which agrees with that day's preview.
+  claim every day: Date {
+    result.stretches.count(stretch => stretch.days.has(day)) == Int(range.has(day))
+  }
+
+  claim every stretch in result.stretches {
+    every day: Date {
+      if stretch.days.has(day) { stretch.outcome.agrees_with(previewed(mall, day)) }
+    }
+  }
+
+  // No loop changes within a stretch, and one that changes between stretches is called new.
+  claim every stretch in result.stretches {
+    every day: Date {
+      if stretch.days.has(day) { previewed(mall, day) == previewed(mall, stretch.days.first) }
+    }
+  }
+
+  claim every at in 1..result.stretches.size {
+    (earlier, stretch) = (result.stretches[at - 1], result.stretches[at])
+    earlier.days.last < stretch.days.first
+      and stretch.outcome.marks_changes(
+        previewed(mall, earlier.days.first),
+        previewed(mall, stretch.days.first),
+      )
+  }
+
   stretches = plan_stretches(mall, range)
   bookings = mall.items
     .filter(item => item.kind is :booking(_) and range.has_day_of(item))
@@ -55,9 +84,41 @@ pub fn Outlook.lacks_nothing(self) -> Bool {
 
 fn plan_stretches(mall: Mall, range: Period) -> List<Stretch> {
   proved require have_own_ids(mall.items)
+  claim result.map(stretch => stretch.days) == range.stretches(mall)
+  claim every stretch in result {
+    stretch.outcome.agrees_with(previewed(mall, stretch.days.first))
+  }
+
+  claim every at in 1..result.size {
+    result[at].outcome.marks_changes(
+      previewed(mall, result[at - 1].days.first),
+      previewed(mall, result[at].days.first),
+    )
+  }
 
   var stretches = List<Stretch>(), previous = List<Loop>()
-  for days in range.stretches(mall) {
+  periods = range.stretches(mall)
+  for done, days in periods {
+    invariant stretches.map(stretch => stretch.days) == periods[..done]
+    invariant every stretch in stretches {
+      stretch.outcome.agrees_with(previewed(mall, stretch.days.first))
+    }
+
+    invariant every at in 1..stretches.size {
+      stretches[at].outcome.marks_changes(
+        previewed(mall, stretches[at - 1].days.first),
+        previewed(mall, stretches[at].days.first),
+      )
+    }
+
+    invariant if stretches.last() is some(last) {
+      if previewed(mall, last.days.first) is :made(loops, _) {
+        previous == loops
+      } else {
+        previous.is_empty()
+      }
+    }
+
     plan = plan_with_every_clip(mall, days.first) catch notice {
       stretches.push(Stretch { days, outcome: :no_loops(notice) })
       previous = []
@@ -74,32 +135,68 @@ fn plan_stretches(mall: Mall, range: Period) -> List<Stretch> {
 // A plan keeps a copy of its mall, so this one gets just the day's rows.
 fn plan_with_every_clip(mall: Mall, day: Date) -> Plan {
   proved require have_own_ids(mall.items)
+  claim if succeeds { previewed(mall, day) == :made(result.loops, result.unplaced) }
+  claim if fails notice { previewed(mall, day) == :stopped(notice) }
 
-  items = mall.items.filter(item => item.runs_on(day))
+  items = rows_on(mall, day)
   clips = Set.of(items.map(item => item.clip))
   Plan(Mall { screens: mall.screens, items }, day, clips)
 }
 
+fn rows_on(mall: Mall, day: Date) -> List<Item> {
+  claim result == mall.items.filter(item => is_current(item, day))
+  claim if have_own_ids(mall.items) { have_own_ids(result) }
+
+  mall.items.filter(item => item.runs_on(day))
+}
+
 fn summarize(plan: Plan, previous: [Loop]) -> Summary {
-  var screens = List<ScreenSummary>(), placed = Set<Text>()
+  claim result.is_true_of(plan.loops) and result.refused == plan.unplaced
+  claim every at, screen in result.screens {
+    screen.has_new_loop == (previous.get(at) != plan.loops.get(at))
+  }
+
+  var screens = List<ScreenSummary>()
   for at, made in plan.loops {
     screens.push(ScreenSummary {
       name: made.screen.name,
       unbooked: unbooked(made),
       has_new_loop: previous.get(at) != made,
     })
-
-    for play in made.plays {
-      if play.kind is :booking(_) { placed.add(play.id) }
-    }
   }
 
-  Summary { screens, placed, refused: plan.unplaced }
+  Summary { screens, placed: playing_bookings(plan.loops), refused: plan.unplaced }
 }
 
 fn unbooked(made: Loop) -> Int {
+  claim result == made.screen.limit - booked_time(made.plays)
+
   made.screen.limit
     - made.plays.sum(play => if play.kind is :optional_notice { 0 } else { play.length })
+}
+
+fn playing_bookings(loops: [Loop]) -> Set<Text> {
+  claim every id: Text {
+    result.has(id) == any made in loops { has_booking(made.plays, id) }
+  }
+
+  var ids = Set<Text>()
+  for done, made in loops {
+    invariant every id: Text {
+      ids.has(id) == any each in loops[..done] { has_booking(each.plays, id) }
+    }
+
+    spec earlier = ids
+    for at, play in made.plays {
+      invariant every id: Text {
+        ids.has(id) == (earlier.has(id) or has_booking(made.plays[..at], id))
+      }
+
+      if play.kind is :booking(_) { ids.add(play.id) }
+    }
+  }
+
+  ids
 }
 
 fn Stretch.places(self, booking: Item) -> Bool {
@@ -107,8 +204,18 @@ fn Stretch.places(self, booking: Item) -> Bool {
 }
 
 fn tally(booking: Item, stretches: [Stretch]) -> Tally {
+  // A booking that misses a day is never called placed in full, and any other is.
+  claim result.is_placed_in_full() == every stretch in stretches {
+    if is_current(booking, stretch.days.first) { stretch.places(booking) }
+  }
+
   var days = 0, days_placed = 0, dropped_on: Date? = none
-  for stretch in stretches {
+  for at, stretch in stretches {
+    invariant days_placed <= days
+    invariant (days_placed == days) == every each in stretches[..at] {
+      if is_current(booking, each.days.first) { each.places(booking) }
+    }
+
     if not booking.runs_on(stretch.days.first) { continue }
     days += stretch.days.count()
     if stretch.places(booking) {

@@ -36,16 +36,21 @@ pub spec fn Period.is_steady(self, items: [Item]) -> Bool {
 pub fn Period.stretches(self, mall: Mall) -> List<Period> {
   // Each of its days is in exactly one stretch, and no other day is in any.
   claim every day: Date { result.count(stretch => stretch.has(day)) == Int(@has(day)) }
+  claim every at in 1..result.size { result[at - 1].last < result[at].first }
   claim every stretch in result { stretch.is_steady(mall.items) }
+  claim terminates
+  claim never panics
 
   var stretches = List<Period>(), first = @first
   while mall.next_change(first) is some(next) and next <= @last {
+    decreases @last.day_number() - first.day_number()
     invariant @first <= first <= @last
     invariant every day: Date {
       stretches.count(stretch => stretch.has(day)) == Int(@first <= day < first)
     }
 
-    invariant every stretch in stretches { stretch.is_steady(mall.items) }
+    invariant every at in 1..stretches.size { stretches[at - 1].last < stretches[at].first }
+    invariant every stretch in stretches { stretch.is_steady(mall.items) and stretch.last < first }
 
     last = next.plus_days(-1) else panic("a day that follows another isn't the first of all")
     stretches.push(Period { first, last })
