@@ -56,3 +56,10 @@ for screen in $(seq 0 59); do
       }
     }'
 done
+
+# The outlook gives the same refusals for that day, after which nothing is booked.
+code=0
+"$PROGRAM" outlook mall --date 2999-01-01 --until 9999-12-31 > ahead || code=$?
+[ "$code" = 1 ]
+sed -n 's/^  Not placed: /  /p' ahead > refusals
+grep '^  B' report | cmp - refusals
