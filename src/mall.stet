@@ -54,6 +54,8 @@ pub fn Mall.last_booked_day(self) -> Date? {
 // Returns the first day after `day` on which something starts or has expired.
 pub fn Mall.next_change(self, day: Date) -> Date? {
   claim if result is some(next) { day < next }
+
+  // No change is passed over.
   claim every item in @items {
     every later: Date {
       if day <= later and not (result is some(next) and next <= later) {
@@ -62,12 +64,7 @@ pub fn Mall.next_change(self, day: Date) -> Date? {
     }
   }
 
-  soonest = @items.filter_map(item => item.next_change(day)).min()
-  prove every item in @items {
-    if item.next_change(day) is some(own) { soonest is some(next) and next <= own }
-  }
-
-  soonest
+  @items.filter_map(item => item.next_change(day)).min()
 }
 
 fn Item.next_change(self, day: Date) -> Date? {

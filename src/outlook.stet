@@ -181,11 +181,7 @@ fn playing_bookings(loops: [Loop]) -> Set<Text> {
   }
 
   var ids = Set<Text>()
-  for done, made in loops {
-    invariant every id: Text {
-      ids.has(id) == any each in loops[..done] { has_booking(each.plays, id) }
-    }
-
+  for made in loops {
     spec earlier = ids
     for at, play in made.plays {
       invariant every id: Text {
@@ -210,11 +206,8 @@ fn tally(booking: Item, stretches: [Stretch]) -> Tally {
   }
 
   var days = 0, days_placed = 0, dropped_on: Date? = none
-  for at, stretch in stretches {
+  for stretch in stretches {
     invariant days_placed <= days
-    invariant (days_placed == days) == every each in stretches[..at] {
-      if is_current(booking, each.days.first) { each.places(booking) }
-    }
 
     if not booking.runs_on(stretch.days.first) { continue }
     days += stretch.days.count()

@@ -49,7 +49,6 @@ pub fn Period.stretches(self, mall: Mall) -> List<Period> {
       stretches.count(stretch => stretch.has(day)) == Int(@first <= day < first)
     }
 
-    invariant every at in 1..stretches.size { stretches[at - 1].last < stretches[at].first }
     invariant every stretch in stretches { stretch.is_steady(mall.items) and stretch.last < first }
 
     last = next.plus_days(-1) else panic("a day that follows another isn't the first of all")
