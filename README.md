@@ -7,8 +7,9 @@ folder of numbered copies for each screen.
     stet build -o tmp/signloop
     tmp/signloop preview example --date 2027-01-15
     tmp/signloop prepare example tmp/cards
+    tmp/signloop outlook example --date 2027-01-15
 
-`preview` changes nothing. The one above ends like this:
+`preview` and `outlook` change nothing. The preview above ends like this:
 
     west-stairs (zone west): 90 s of 90 s
       001_exits.png          10 s  N1  required notice
@@ -39,6 +40,55 @@ When you copy a folder to a player, delete its old files first.
 | 1 | Done, without what's listed under "Not placed" |
 | 2 | The input was refused, or a required notice can't be shown. Any old loops are still there |
 | 3 | The folders couldn't be finished. Mend the cause, and run it again |
+
+## Checking a sale
+`outlook MALL [--date DAY] [--until DAY]` plans every day of a range as `preview` would, but as if
+every missing or empty clip had arrived. The range includes both days. Unless you give them, it runs
+from today in Tokyo to the last day of any booking, or is just its first day if they're all over.
+
+Before you promise a booking, add its row to bookings.csv. It needn't have its clip yet.
+
+    B6,Yaesu Books,fair.mp4,30,1,west,2027-02-22,2027-03-07
+
+Then look at its days, with `tmp/signloop outlook example --date 2027-02-22 --until 2027-03-07`:
+
+    2027-02-22 to 2027-02-28: placed 2 of 3 bookings
+      east-gate: 100 s unbooked, new loop
+      west-stairs: 10 s unbooked, new loop
+      Not placed: B6, Yaesu Books: needs 1 x 30 s, but west-stairs has 10 s unbooked
+    2027-03-01 to 2027-03-07: placed 2 of 2 bookings
+      east-gate: 130 s unbooked, new loop
+      west-stairs: 10 s unbooked, new loop
+
+    Bookings:
+      B2, Tora Ramen (ramen): 14 of 14 days
+      B3, 喫茶みどり (coffee): 7 of 7 days
+      B6, Yaesu Books: 7 of 14 days
+
+    Missing clips:
+      clips/fair.mp4, needed on 2027-02-22
+
+    Placed 2 of 3 bookings in full from 2027-02-22 to 2027-03-07.
+
+A sale fits if its row gets all of its days, and no other booking loses any. So this one can only be
+sold from 1 March. Change its row or delete it, since `prepare` takes every row as sold.
+
+- A *stretch* of days begins on the first day, when a row starts, and on the day after one ends. Each
+  takes about as long to plan as one preview, however many days it has.
+- *Unbooked* time is the limit less the required notices and the placed bookings. **It's no promise to
+  a shop with competitors,** which also needs other clips to keep it from them. And optional notices
+  may be using that time to keep other shops apart. So always try the row.
+- `same loop` means that the screen plays the same rows in the same order as in the stretch before. Its
+  card needs no recopying, unless a clip has arrived or been replaced since you copied it.
+- `dropped on` gives the first of a booking's days on which it isn't placed though it was the day
+  before.
+- `no loops` means that the required notices don't fit, so no booking is placed in that stretch.
+
+| Exit code | Meaning for `outlook` |
+|-|-|
+| 0 | Every booking gets all of its days in the range, and no clip is missing |
+| 1 | A booking misses a day, or a clip is missing |
+| 2 | A stretch has no loops, and everything is still printed. Or the input was refused |
 
 ## The mall's folder
 It has the clips in `clips/`, and four sheets saved as "CSV UTF-8". Start from a copy of
@@ -97,9 +147,20 @@ src/rules.stet):
   the screen that's named has no loop within its limit that keeps competitors apart, whichever
   optional notices it plays. That these reasons reach the manager unchanged is only tested.
 
+**Proved of every outlook,** for the sheets as they were read on its first day (src/outlook.stet, in
+the words of src/proofs/outlook.stet):
+- Each day of the range is in exactly one stretch, and the stretches are in order.
+- With every clip there, each day's plan agrees with its stretch: whether there are loops, who's
+  placed, why the others aren't, and each screen's unbooked time.
+- With every clip there, no loop changes within a stretch. From one stretch to the next, a loop is
+  marked the same just when both have it, play for play.
+- A booking counts as placed in full just when it's placed in every stretch in which it runs.
+
+That these findings reach the manager unchanged is only tested.
+
 **Proved of the files** (src/folders.stet and src/main.stet):
-- `preview` writes no files. `prepare` never writes loops for a day before the one that it takes for
-  today.
+- `preview` and `outlook` write no files. `prepare` never writes loops for a day before the one that
+  it takes for today.
 - `prepare` copies no clip and clears no folder until it has found that the mall's folder isn't inside
   OUT, and that OUT is empty or has its mark.
 - It doesn't read the sheets or the date until it has taken the lock that other runs wait for.
@@ -115,6 +176,9 @@ counts, lengths, competitors, dates and zones. It's proved that it always passes
   and so who competes.
 - That a row that's over changes neither the loops, the preview nor the exit code.
 - Finding today's date and which clips are there, and the preview's text.
+- The outlook's text and exit code, with its counts of days, `dropped on` and missing clips. These
+  are compared with a slow model that reads each day's preview, on small random malls. Its default
+  range and its refusals are tested by examples.
 - Who gets in when not everyone can: sheet order, the choice of separators, and how optional notices
   share the spare time. Also that all bookings are accepted if they all fit. These are compared with
   a slow model, on small random malls with up to two screens in a zone.
