@@ -1,7 +1,10 @@
 # Notes
 
 ## Open questions
-None.
+- Should `dropped on` look back over a booking's days off? Its rule says "though it was the day
+  before", and that's kept. So a weekend booking that plays on Sunday and is refused from the next
+  Saturday on gets no `dropped on`. The lost days still show in its count, its stretches and the exit
+  code.
 
 ## Rules that must always hold
 1. An accepted booking plays exactly its promised number of times on every screen of its zones. Any
@@ -19,6 +22,9 @@ None.
 11. With every clip there, a screen's loop changes only where the outlook says `new loop` or
     `no loops`.
 12. The outlook writes no files.
+13. No loop holds a row on a weekday that the row leaves out.
+14. Sheets with no `weekdays` column, or with it all blank, get the answers that their dates alone
+    give.
 
 ## Other rules that a user would notice
 - Each shop has at most one category, and two different shops of one category compete. If a shop
@@ -52,6 +58,8 @@ None.
   different categories, which overlap. So are `tea` and `tea/`.
 - Each row whose category overlaps that of a row above it is reported, even if that row was itself
   reported for an overlap.
+- A `weekdays` list has to leave its row a day between `from` and `until`, but that day may have
+  passed. If `until` is before `from`, that's reported instead.
 - Extra columns and blank rows are ignored.
 - Seconds have at most three decimals. Rows that share a clip on some day have to agree on them.
 - Rows that share a clip each get their own plays, which are spaced as repeats of one clip.
@@ -74,7 +82,10 @@ None.
   stops it, though `preview` would let that row off on the later days.
 - `outlook` refuses an `--until` before the first day without reading the sheets.
 - A clip that stops `outlook` does so before anything is printed. Of several, it names the one that's
-  needed first. It doesn't look at the clips of rows with no day in the range.
+  needed first. It doesn't look at the clips of rows that are due on no day of the range.
+- The outlook begins a stretch just where different rows are due, so not at a `from` or after an
+  `until` that falls on the row's day off. A booking that's due on no day of the range isn't listed or
+  counted. The default range ends on the latest `until`, even if that's a day off.
 - The outlook's missing clips are in order of the first day that needs them, and then of the first row
   that needs them on it, notices before bookings.
 - The outlook's counts have no commas, as in `1096 of 1096 days`.
