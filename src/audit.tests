@@ -1,4 +1,4 @@
-import ./samples { booking, january, optional, required, screen }
+import ./samples { booking, january, optional, required, screen, weekly }
 
 fn items() -> List<Item> {
   [
@@ -9,6 +9,7 @@ fn items() -> List<Item> {
     Item { ..booking("Expired", none), last_day: january(14) },
     Item { ..booking("Future", none), first_day: january(16) },
     Item { ..booking("West", none), zones: ["west"] },
+    weekly("MTWT-SS", booking("NotFriday", none)),
   ]
 }
 
@@ -37,6 +38,8 @@ test "nothing plays too seldom or too often" {
 test "what's out of date or for another zone can't play" {
   expect not passes("N A N B {each("Expired", "Future", "West")}")
 }
+
+test "a row can't play on its day off" { expect not passes("N A N B NotFriday") }
 
 test "what's left out can't play, and a required notice can't be left out" {
   expect not passes("N A N B", left_out: ["B"])

@@ -127,7 +127,7 @@ fn Draft.add_item(edit self, row: Row, kind: Kind) {
     last_day: if row.is_blank("until") { none } else { row.date("until") },
   }
 
-  if not item.runs_on(item.first_day) { fail row.mistake("until", "is before from") }
+  if not item.spans(item.first_day) { fail row.mistake("until", "is before from") }
   for _, other in @items {
     if lengths_conflict(item, other) {
       fail row.mistake("seconds", "isn't what {other.id} gives for the same clip")
@@ -139,7 +139,7 @@ fn Draft.add_item(edit self, row: Row, kind: Kind) {
 
 // A file may be replaced between bookings, but on any one day it has one length.
 fn lengths_conflict(a: Item, b: Item) -> Bool {
-  a.clip == b.clip and a.length != b.length and (a.runs_on(b.first_day) or b.runs_on(a.first_day))
+  a.clip == b.clip and a.length != b.length and (a.spans(b.first_day) or b.spans(a.first_day))
 }
 
 fn clip_name(row: Row) -> Text {

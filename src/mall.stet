@@ -1,5 +1,6 @@
 // What the manager supplies: the screens, and the notices and bookings to show on them.
 import time { Date }
+import ./weekdays { Weekdays, every_day }
 
 pub type Milliseconds = Int where it >= 1
 pub type Plays = Int where it >= 1
@@ -21,6 +22,7 @@ pub data Item {
   zones: List<Text>,
   first_day: Date,
   last_day: Date?,
+  weekdays: Weekdays = every_day,
 }
 
 // Items are in order of priority, and their ids differ. Each zone, shop and category is spelled in
@@ -31,7 +33,8 @@ pub fn Item.shop(self) -> read Shop? {
   if @kind is :booking(shop) { shop } else { none }
 }
 
-pub fn Item.runs_on(self, day: Date) -> Bool {
+// Whether the day is between its dates, whatever the weekday.
+pub fn Item.spans(self, day: Date) -> Bool {
   // Nothing runs early or after it has expired.
   claim if day < @first_day { not result }
   claim if @last_day is some(last) and last < day { not result }
@@ -45,15 +48,34 @@ pub fn Item.runs_on(self, day: Date) -> Bool {
   @first_day <= day and day <= (@last_day else day)
 }
 
+pub fn Item.runs_on(self, day: Date) -> Bool { @spans(day) and @weekdays.has(day) }
+
+// Returns the first day on which it runs, from `day` on.
+pub fn Item.first_run_from(self, day: Date) -> Date? {
+  claim if result is some(first) { day <= first and @runs_on(first) }
+  claim every later: Date {
+    if day <= later and @runs_on(later) { result is some(first) and first <= later }
+  }
+
+  start = max(day, @first_day)
+  first = if @weekdays.has(start) { start } else { try @weekdays.next_change(start) }
+  if @spans(first) { first } else { none }
+}
+
 pub fn Item.is_for(self, screen: Screen) -> Bool { @zones.has(screen.zone) }
 
 pub fn Mall.last_booked_day(self) -> Date? {
   @items.filter_map(item => if item.kind is :booking(_) { item.last_day } else { none }).max()
 }
 
-// Returns the first day after `day` on which something starts or has expired.
+// Returns the first day after `day` on which different rows run.
 pub fn Mall.next_change(self, day: Date) -> Date? {
   claim if result is some(next) { day < next }
+
+  // The manager is never sent to replace the loops on a day when the same rows are due.
+  claim if result is some(next) {
+    any item in @items { item.runs_on(next) != item.runs_on(day) }
+  }
 
   // No change is passed over.
   claim every item in @items {
@@ -68,14 +90,15 @@ pub fn Mall.next_change(self, day: Date) -> Date? {
 }
 
 fn Item.next_change(self, day: Date) -> Date? {
-  claim if result is some(next) { day < next }
+  claim if result is some(next) { day < next and @runs_on(next) != @runs_on(day) }
   claim every later: Date {
     if day <= later and not (result is some(next) and next <= later) {
       @runs_on(later) == @runs_on(day)
     }
   }
 
-  if day < @first_day { return @first_day }
+  if not @runs_on(day) { return @first_run_from(day) }
+  if @weekdays.next_change(day) is some(day_off) and @spans(day_off) { return day_off }
   last = try @last_day
-  if day <= last { last.plus_days(1) } else { none }
+  last.plus_days(1)
 }

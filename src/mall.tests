@@ -1,4 +1,4 @@
-import ./samples { booking, january, optional, required, screen }
+import ./samples { booking, during, january, optional, required, screen, weekly }
 
 fn sale() -> Item {
   Item { ..booking("A", none), first_day: january(10), last_day: january(12) }
@@ -21,4 +21,28 @@ test "the next change is a first day, or the day after a last day" {
   expect mall.next_change(january(9)) == january(10)
   expect mall.next_change(january(each(10, 12))) == january(13)
   expect mall.next_change(january(13)) is none
+}
+
+test "a row runs on the days between its dates that fall on its weekdays" {
+  weekends = weekly("-----SS", during(3, 16, sale()))
+  expect january(1).through(january(31)).filter(day => weekends.runs_on(day)).map(day => day.day)
+    == [3, 9, 10, 16]
+}
+
+test "with any weekdays, the next change and the first run are found as by trying each day" {
+  week = List.filled_by(7, _ => each("x", "-")).join("")
+  days = january(1).through(january(31))
+  for last in 10..=25 {
+    row = weekly(week, during(10, last, sale()))
+    for at, day in days {
+      expect row.first_run_from(day) == days[at..].first_where(later => row.runs_on(later))
+      expect row.next_change(day)
+        == days[at..].first_where(later => row.runs_on(later) != row.runs_on(day))
+    }
+  }
+}
+
+test "nothing changes after the last date of all, which is a Friday" {
+  row = weekly(each("MTWTF--", "-----SS", "MTWTFSS"), Item { ..required("N"), last_day: none })
+  expect row.next_change(Date { year: 9999, month: 12, day: 27 }) is none
 }

@@ -9,8 +9,8 @@ import ./audit { Loop, is_owed, keeps_rules }
 import ./lineup { Lineup }
 import ./mall { Item, Mall, Screen }
 import ./rules {
-  has_its_plays, have_own_ids, is_current, is_in_zone, is_part_of, keeps_rivals_apart,
-  part_has_own_ids,
+  has_its_plays, have_own_ids, is_current, is_in_zone, is_on_weekday, is_part_of,
+  keeps_rivals_apart, part_has_own_ids,
 }
 import ./spacing { arrange }
 
@@ -32,6 +32,10 @@ pub type Plan {
         and is_in_zone(play, made.screen)
         and not is_listed(play.id, @unplaced)
     }
+  }
+  // No loop holds a row on a weekday that the row leaves out.
+  claim every made in @loops {
+    every play in made.plays { is_on_weekday(play, @day) }
   }
   // Whatever is current gets its plays on every screen of its zones, or the manager is told.
   claim every made in @loops {

@@ -3,7 +3,7 @@ import ./admission { Obstacle }
 import ./mall { Screen }
 import ./model { can_show }
 import ./samples {
-  booking, has_rivals_together, ids, january, optional, random_mall, required, screen,
+  booking, has_rivals_together, ids, january, optional, random_mall, required, screen, weekly,
 }
 
 fn planned(screens: [Screen], items: [Item], lost_clip: Str = "") -> Plan {
@@ -57,6 +57,15 @@ test "an expired booking isn't played or reported, and needs no clip" {
   expired = Item { ..booking("A", none), last_day: january(14) }
   plan = planned([screen(60)], [expired], lost_clip: "A.mp4")
   expect plan.contents() == [""] and plan.unplaced.is_empty()
+}
+
+test "a row takes its usual turn on its weekdays, and no time or clip on other days" {
+  row = each(booking("A", none), required("A"))
+  on_friday = planned([screen(10)], [weekly("----F--", row), booking("B", none)])
+  expect on_friday.contents() == ["A"] and on_friday.obstacles() == [:no_time("east-10", 0)]
+
+  day_off = planned([screen(10)], [weekly("MTWT-SS", row), booking("B", none)], each("", "A.mp4"))
+  expect day_off.contents() == ["B"] and day_off.unplaced.is_empty()
 }
 
 test "the latest competitor is refused if there's too little to put between them" {

@@ -18,9 +18,15 @@ pub spec fn keeps_rivals_apart(plays: [Item]) -> Bool {
     and (plays.size == 0 or not are_rivals(plays[plays.size - 1], plays[0]))
 }
 
-// It has started, and hasn't expired.
+// It has started, hasn't expired, and is for that day of the week.
 pub spec fn is_current(item: Item, day: Date) -> Bool {
-  item.first_day <= day and not (item.last_day is some(last) and last < day)
+  item.first_day <= day
+    and not (item.last_day is some(last) and last < day)
+    and is_on_weekday(item, day)
+}
+
+pub spec fn is_on_weekday(item: Item, day: Date) -> Bool {
+  item.weekdays.included[day.weekday() - 1]
 }
 
 pub spec fn is_in_zone(item: Item, screen: Screen) -> Bool { item.zones.has(screen.zone) }

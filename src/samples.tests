@@ -1,7 +1,9 @@
 // Short ways for tests to build a mall. Lengths are in seconds, and everything runs all January.
+import arrays
 import random
 import time { Date }
 import ./mall { Item, Kind, Mall, Screen, Shop }
+import ./weekdays { Weekdays }
 
 pub fn january(day: Int) -> Date { Date.of(2027, 1, day) else panic("January has no such day") }
 
@@ -37,6 +39,14 @@ pub fn optional(id: Str, plays: Int = 1, seconds: Int = 10) -> Item {
 
 pub fn during(first: Int, last: Int, row: Item) -> Item {
   Item { ..row, first_day: january(first), last_day: january(last) }
+}
+
+// `week` has a dash for each day off, as in "MTWTF--". 4 January is a Monday.
+pub fn weekly(week: Str, row: Item) -> Item {
+  Item {
+    ..row,
+    weekdays: Weekdays { included: arrays.map([0, 1, 2, 3, 4, 5, 6], at => week[at] != '-') },
+  }
 }
 
 // A small cast for generated loops, so that shops and categories often repeat.
