@@ -205,7 +205,7 @@ fn tally(booking: Item, stretches: [Stretch]) -> Tally {
     if is_current(booking, stretch.days.first) { stretch.places(booking) }
   }
 
-  var days = 0, days_placed = 0, dropped_on: Date? = none
+  var days = 0, days_placed = 0, dropped_on: Date? = none, last_placed: Date? = none
   for stretch in stretches {
     invariant days_placed <= days
 
@@ -213,7 +213,8 @@ fn tally(booking: Item, stretches: [Stretch]) -> Tally {
     days += stretch.days.count()
     if stretch.places(booking) {
       days_placed += stretch.days.count()
-    } else if days_placed > 0 and dropped_on is none {
+      last_placed = stretch.days.last
+    } else if dropped_on is none and last_placed?.plus_days(1) == stretch.days.first {
       dropped_on = stretch.days.first
     }
   }

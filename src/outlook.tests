@@ -1,5 +1,5 @@
 import ./mall { Item, Screen }
-import ./samples { booking, during, january, optional, required, screen }
+import ./samples { booking, during, january, optional, required, screen, weekly }
 
 fn for_january(screens: [Screen], items: [Item]) -> Outlook {
   Outlook(Mall { screens, items }, Period { first: january(1), last: january(31) }, Set())
@@ -73,4 +73,23 @@ test "a booking is only dropped once it has been placed" {
   expect last_tally(higher + [during(5, 9, booking("C", none))]) == (0, 5, none)
   expect last_tally(higher + [during(5, 19, booking("C", none))]) == (10, 15, none)
   expect last_tally(higher + [during(5, 20, booking("C", none))]) == (10, 16, january(20))
+}
+
+test "a day off is neither counted nor a drop" {
+  expect last_tally([weekly("-----SS", booking("A", none))]) == (10, 10, none)
+}
+
+test "a booking with days off is only dropped if it was placed the very day before" {
+  weekends = weekly("-----SS", booking("B", none))
+  expect last_tally([during(9, 31, booking("A", none)), weekends]) == (2, 10, none)
+  expect last_tally([during(9, 9, booking("A", none)), during(17, 17, required("N")), weekends])
+    == (8, 10, january(17))
+}
+
+test "a clip is first needed on one of its row's weekdays" {
+  items = [weekly("M------", required("N")), weekly("-----SS", booking("A", none))]
+  expect for_january([screen(60)], items).missing_clips == [
+    MissingClip { name: "A.mp4", needed_on: january(2) },
+    MissingClip { name: "N.mp4", needed_on: january(4) },
+  ]
 }

@@ -1,4 +1,4 @@
-// Runs of days, and how the rows' dates cut them into stretches.
+// Runs of days, and how the rows' dates and weekdays cut them into stretches.
 import time { Date }
 import ./mall { Item, Mall }
 import ./rules { is_current }
@@ -13,17 +13,22 @@ pub fn Period.count(self) -> Int { @last.day_number() - @first.day_number() + 1 
 pub fn Period.has_day_of(self, item: Item) -> Bool {
   claim result == any day: Date { @has(day) and is_current(item, day) }
 
-  item.first_day <= @last and item.runs_on(@first_day_of(item))
+  item.first_run_from(@first) is some(day) and day <= @last
 }
 
-pub fn Period.first_day_of(self, item: Item) -> Date { max(@first, item.first_day) }
+// Returns the first of its days on which the row runs.
+pub fn Period.first_day_of(self, item: Item) -> Date {
+  require @has_day_of(item)
+
+  item.first_run_from(@first) else panic("a row with a day in it has a first one")
+}
 
 // The rows with a day in it, in order of their first such day. Ties stay in the mall's order.
 pub fn Period.rows_as_needed(self, mall: Mall) -> List<Item> {
   mall.items.filter(item => @has_day_of(item)).sorted_by(item => @first_day_of(item))
 }
 
-// No row starts or expires partway through it.
+// The same rows run on all of its days.
 pub spec fn Period.is_steady(self, items: [Item]) -> Bool {
   every item in items {
     every day: Date {
@@ -32,7 +37,7 @@ pub spec fn Period.is_steady(self, items: [Item]) -> Bool {
   }
 }
 
-// Cuts it wherever a row starts or has expired, so that one plan serves for each stretch.
+// Cuts it wherever different rows run, so that one plan serves for each stretch.
 pub fn Period.stretches(self, mall: Mall) -> List<Period> {
   // Each of its days is in exactly one stretch, and no other day is in any.
   claim every day: Date { result.count(stretch => stretch.has(day)) == Int(@has(day)) }

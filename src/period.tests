@@ -1,4 +1,4 @@
-import ./samples { booking, during, january, optional }
+import ./samples { booking, during, january, optional, weekly }
 
 fn days(first: Int, last: Int) -> Period { Period { first: january(first), last: january(last) } }
 
@@ -30,4 +30,16 @@ test "a row has a day in a period even if they only share a first or a last day"
   (first, last, has_day) =
     each((1, 9, false), (1, 10, true), (1, 31, true), (20, 31, true), (21, 31, false))
   expect days(10, 20).has_day_of(during(first, last, booking("A", none))) == has_day
+}
+
+test "a row with weekdays only begins a stretch where it comes or goes" {
+  mall = Mall { screens: [], items: [weekly("-----SS", during(5, 20, booking("A", none)))] }
+  expect days(1, 31).stretches(mall)
+    == [days(1, 8), days(9, 10), days(11, 15), days(16, 17), days(18, 31)]
+}
+
+test "a row's first day in a period falls on its weekdays" {
+  weekends = weekly("-----SS", during(5, 20, booking("A", none)))
+  expect days(1, 9).first_day_of(weekends) == january(9)
+  expect not each(days(1, 8), days(11, 15), days(18, 31)).has_day_of(weekends)
 }
