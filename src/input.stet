@@ -38,12 +38,14 @@ pub fn parse(sheets: Sheets, day: Date) -> Mall {
     sheets.notices,
     item_columns + ["required"],
     row => if not is_over(row, day) { draft.add_notice(row) },
+    optional: ["weekdays"],
   )
   problems += read_rows(
     "bookings.csv",
     sheets.bookings,
     item_columns + ["shop"],
     row => if not is_over(row, day) { draft.add_booking(row) },
+    optional: ["weekdays"],
   )
   if not problems.is_empty() { fail Invalid { problems } }
 
@@ -125,9 +127,14 @@ fn Draft.add_item(edit self, row: Row, kind: Kind) {
     zones: @named_zones(row),
     first_day: row.date("from"),
     last_day: if row.is_blank("until") { none } else { row.date("until") },
+    weekdays: row.weekdays("weekdays"),
   }
 
   if not item.spans(item.first_day) { fail row.mistake("until", "is before from") }
+  if item.first_run_from(item.first_day) is none {
+    fail row.mistake("weekdays", "leaves no day between from and until")
+  }
+
   for _, other in @items {
     if lengths_conflict(item, other) {
       fail row.mistake("seconds", "isn't what {other.id} gives for the same clip")
@@ -137,7 +144,8 @@ fn Draft.add_item(edit self, row: Row, kind: Kind) {
   @items[key(item.id)] = item
 }
 
-// A file may be replaced between bookings, but on any one day it has one length.
+// A file may be replaced between bookings, but on any one day it has one length. This goes by the
+// dates alone, since the file isn't replaced every weekend.
 fn lengths_conflict(a: Item, b: Item) -> Bool {
   a.clip == b.clip and a.length != b.length and (a.spans(b.first_day) or b.spans(a.first_day))
 }

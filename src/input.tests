@@ -286,3 +286,77 @@ test "just the rows that overlap an earlier one are reported, each with the earl
 
   expect problems(sheets_for(drawn)) == expected.join("\n")
 }
+
+// Sheets with the weekdays column, and just these notices and bookings.
+fn weekly_sheets(notice: Str = "", booking: Str = "") -> Sheets {
+  Sheets {
+    ..sheets(),
+    notices: "{sheets().notices.lines()[0]},weekdays\n{notice}",
+    bookings: "{sheets().bookings.lines()[0]},weekdays\n{booking}",
+  }
+}
+
+test "anything but days' names in weekdays is a mistake" {
+  cell = each(
+    "mon-fri",
+    "all",
+    "sat;",
+    ";sat",
+    "sat;;sun",
+    ";",
+    "sat sun",
+    "monday",
+    "土日",
+    "月曜",
+    "1",
+  )
+  given = weekly_sheets(
+    notice: "N,n.png,5,1,all,2027/1/1,,no,{cell}",
+    booking: "B,Keys,k.mp4,5,1,all,2027/1/1,2027/1/31,{cell}",
+  )
+
+  expect problems(given) == """
+    notices.csv line 2: weekdays "{cell}" isn't a list of days such as sat;sun
+    bookings.csv line 2: weekdays "{cell}" isn't a list of days such as sat;sun
+    """
+}
+
+test "weekdays have to leave a row some day, even one that has passed" {
+  no_day = `notices.csv line 2: weekdays "sat;sun" leaves no day between from and until`
+  (dates, message) = each(
+    ("2027/1/4,2027/1/8", no_day),
+    ("9999/12/27,", no_day),
+    ("2027/1/3,2027/1/8", ""),
+    ("2027/1/4,2027/1/9", ""),
+    ("2027/1/4,", ""),
+    ("2026/12/27,2027/1/1", ""),
+    ("2027/1/3,2027/1/2", `notices.csv line 2: until "2027/1/2" is before from`),
+  )
+
+  expect problems(weekly_sheets(notice: "N,n.png,5,1,all,{dates},no,sat;sun")) == message
+}
+
+test "the weekdays column can't be given twice" {
+  given = weekly_sheets()
+  twice = Sheets {
+    ..given,
+    notices: "Weekdays,{given.notices}",
+    bookings: "weekdays,{given.bookings}",
+  }
+
+  expect problems(twice) == """
+    notices.csv line 1: two columns have the same name
+    bookings.csv line 1: two columns have the same name
+    """
+}
+
+test "rows whose dates overlap agree on a clip's seconds, even on different weekdays" {
+  rows = "A,Keys,k.mp4,5,1,all,2027/1/1,2027/1/31,sat\nB,Keys,k.mp4,9,1,all,2027/1/1,2027/1/31,mon"
+  expect problems(weekly_sheets(booking: rows))
+    == `bookings.csv line 3: seconds "9" isn't what A gives for the same clip`
+}
+
+test "a row whose last weekday has passed isn't over before its until" {
+  expect problems(weekly_sheets(booking: "A,Gone,k.mp4,5,1,all,2026/12/1,2027/1/1,mon"))
+    == `bookings.csv line 2: shop "Gone" isn't in shops.csv`
+}

@@ -3,6 +3,7 @@ import csv
 import time { Date }
 import unicode
 import ./mall { Milliseconds, Plays }
+import ./weekdays { Weekdays, every_day }
 
 pub type Seconds = Decimal(3)
 
@@ -30,8 +31,14 @@ fn tidy(cell: Str) -> Str {
 }
 
 // Passes each row that isn't blank to `add`, and returns a message for each mistake. The file needs
-// all of `columns`, and any others are ignored.
-pub fn read_rows(file: Str, text: Str, columns: [Text], add: fn(Row) fails Mistake) -> List<Text> {
+// all of `columns`. An `optional` one that it lacks is read as blank, and any others are ignored.
+pub fn read_rows(
+  file: Str,
+  text: Str,
+  columns: [Text],
+  add: fn(Row) fails Mistake,
+  optional: [Text] = [],
+) -> List<Text> {
   var problems = List<Text>()
   {
     var reader = csv.reader(text, ',')
@@ -41,7 +48,7 @@ pub fn read_rows(file: Str, text: Str, columns: [Text], add: fn(Row) fails Mista
       return missing.map(column => "{file}: the column {column} is missing")
     }
 
-    if columns.any(column => names.count(name => name == column) > 1) {
+    if (columns + optional).any(column => names.count(name => name == column) > 1) {
       fail csv.ParseError { line: reader.line, kind: :duplicate_column }
     }
 
@@ -51,6 +58,7 @@ pub fn read_rows(file: Str, text: Str, columns: [Text], add: fn(Row) fails Mista
       }
 
       var cells = Map<Text, Text>()
+      for column in optional { cells[column] = "" }
       for at, name in names { cells[name] = row[at] }
       add(Row { cells }) catch e { problems.push("{file} line {reader.line}: {e.message}") }
     }
@@ -109,4 +117,20 @@ fn parse_date(text: Str) -> Date? {
   [year, month, day] = text.split_in(ascii_set("-/")) else return none
   if year.size != 4 { return none }
   Date.of(try year.to_int(), try month.to_int(), try day.to_int())
+}
+
+const english_days: List<Text> = ["mon", "tue", "wed", "thu", "fri", "sat", "sun"]
+const japanese_days: List<Text> = ["月", "火", "水", "木", "金", "土", "日"]
+
+pub fn Row.weekdays(self, column: Str) -> Weekdays {
+  if @is_blank(column) { return every_day }
+  var included = [false; 7]
+  for name in key(@text(column)).split(';') {
+    at = english_days.find(name)
+      else japanese_days.find(name)
+      else fail @mistake(column, "isn't a list of days such as sat;sun")
+    included[at] = true
+  }
+
+  Weekdays { included }
 }

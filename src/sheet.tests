@@ -85,3 +85,27 @@ test "a sheet is refused if it's unclear which cell is meant" {
   expect counts("memo,plays\n{each("2", "a,1,2")}").1
     == ["f.csv line 2: a row has a different number of cells than the header"]
 }
+
+test "each name is its own day of the week" {
+  (names, day) = each(
+    ("mon,月", 4),
+    ("tue,火", 5),
+    ("wed,水", 6),
+    ("thu,木", 7),
+    ("fri,金", 8),
+    ("sat,土", 9),
+    ("sun,日", 10),
+  )
+
+  for name in names.split(',') {
+    named = cell(name).weekdays("x")
+    expect january(4).through(january(10)).filter(date => named.has(date)) == [january(day)]
+  }
+}
+
+test "weekdays match whatever their case, width, spaces, order or repeats" {
+  expect cell(each("sat;sun", "SUN ; Sat", "ｓａｔ\u{ff1b}\u{3000}日", "土;日;s at\u{200b}"))
+      .weekdays("x").included
+    == [false, false, false, false, false, true, true]
+  expect cell(each("", "月;火;水;木;金;土;日")).weekdays("x") == every_day
+}
