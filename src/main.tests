@@ -883,3 +883,160 @@ test "the outlook agrees with each day's preview, and writes nothing" (seed: Int
     expect run_command(command) == daily.outlook(mall, previews, absent)
   })
 }
+
+// One screen and one required notice, with these bookings, which have the weekdays column.
+fn write_weekly_mall(rows: [Text]) {
+  write_rows("screens", ["gate,east,60"])
+  write_rows("shops", ["Tora,ramen", "Books,"])
+  write_rows("notices", ["N1,n.png,10,1,east,2999-01-01,,yes"])
+  write_file("mall/bookings.csv", "{bookings.lines()[0]},weekdays\n{rows.join("\n")}")
+  write_clips(["a.mp4", "b.mp4", "n.png"])
+}
+
+test "a weekend booking only takes its time at weekends" with scenarios {
+  with_mall(() => {
+    write_weekly_mall([
+      "B1,Tora,a.mp4,40,1,east,2999-01-01,2999-01-31,sat;sun",
+      "B2,Books,b.mp4,30,1,east,2999-01-01,2999-01-31,",
+    ])
+    expect run_command("preview mall --date 2999-01-16") == CommandResult {
+      stdout: """
+        gate (zone east): 40 s of 60 s
+          001_n.png  10 s  N1  required notice
+          002_b.mp4  30 s  B2  Books
+
+        Placed 1 of 1 booking for 2999-01-16.
+        Replace these loops before opening on 2999-01-19, when the clips that are due change.
+
+        """,
+    }
+
+    expect run_command("preview mall --date 2999-01-19") == CommandResult {
+      exit_code: 1,
+      stdout: """
+        gate (zone east): 50 s of 60 s
+          001_n.png  10 s  N1  required notice
+          002_a.mp4  40 s  B1  Tora (ramen)
+
+        Not placed:
+          B2, Books: needs 1 x 30 s, but gate has 10 s unbooked
+
+        Placed 1 of 2 bookings for 2999-01-19.
+        Replace these loops before opening on 2999-01-21, when the clips that are due change.
+
+        """,
+    }
+  })
+}
+
+test "prepare neither needs nor copies the clip of a booking on its day off" with scenarios {
+  with_mall(() => {
+    write_weekly_mall([
+      "B0,Books,b.mp4,30,1,east,2999-01-01,2999-01-05,weekends",
+      "B1,Tora,a.mp4,15,1,east,2999-01-01,2999-01-31,Wed\u{ff1b}ＴＵＥ; 木;wed",
+      "B2,Books,b.mp4,30,1,east,2999-01-01,2999-01-31,土;日",
+    ])
+    remove_file("mall/clips/b.mp4")
+    expect run_command("prepare mall out --date 2999-01-15") == CommandResult {
+      stdout: """
+        gate (zone east): 25 s of 60 s
+          001_n.png  10 s  N1  required notice
+          002_a.mp4  15 s  B1  Tora (ramen)
+
+        Placed 1 of 1 booking for 2999-01-15.
+        Replace these loops before opening on 2999-01-18, when the clips that are due change.
+        Prepared the folders for 1 screen.
+
+        """,
+    }
+
+    expect files_in("out/screens/gate") == ["001_n.png=n.png", "002_a.mp4=a.mp4"]
+  })
+}
+
+test "the loops needn't be replaced for a from or an until that's a day off" with scenarios {
+  with_mall(() => {
+    write_weekly_mall(["B1,Tora,a.mp4,15,1,east,2999-01-14,2999-01-24,sat;sun"])
+    expect run_command("preview mall --date 2999-01-10") == CommandResult {
+      stdout: """
+        gate (zone east): 10 s of 60 s
+          001_n.png  10 s  N1  required notice
+          Note: n.png plays back to back.
+
+        Placed 0 of 0 bookings for 2999-01-10.
+        Replace these loops before opening on 2999-01-19, when the clips that are due change.
+
+        """,
+    }
+
+    expect run_command("preview mall --date 2999-01-21") == CommandResult {
+      stdout: """
+        gate (zone east): 10 s of 60 s
+          001_n.png  10 s  N1  required notice
+          Note: n.png plays back to back.
+
+        Placed 0 of 0 bookings for 2999-01-21.
+
+        """,
+    }
+  })
+}
+
+test "a notice on its day off needs no clip, and gets no note" with scenarios {
+  with_mall(() => {
+    write_weekly_mall([])
+    write_file(
+      "mall/bookings.csv",
+      "{bookings.lines()[0]}\nB1,Tora,a.mp4,15,1,east,2999-01-01,2999-01-31",
+    )
+    write_file(
+      "mall/notices.csv",
+      """
+        id,clip,seconds,plays,zones,weekdays,from,until,required
+        N1,n.png,10,1,east,,2999-01-01,,yes
+        N2,drill.png,45,1,east,sun,2999-01-01,,yes
+        N3,lost.png,5,1,east,fri;sat,2999-01-01,,no
+        """,
+    )
+
+    expect run_command("preview mall --date 2999-01-21") == CommandResult {
+      stdout: """
+        gate (zone east): 25 s of 60 s
+          001_n.png  10 s  N1  required notice
+          002_a.mp4  15 s  B1  Tora (ramen)
+
+        Placed 1 of 1 booking for 2999-01-21.
+        Replace these loops before opening on 2999-01-25, when the clips that are due change.
+
+        """,
+    }
+  })
+}
+
+test "a mistake in weekdays stops the run" with scenarios {
+  (cells, day, message) = each(
+    ("2999-01-01,2999-01-31,mon-fri", 16, `"mon-fri" isn't a list of days such as sat;sun`),
+    ("2999-01-14,2999-01-18,sat;sun", 10, `"sat;sun" leaves no day between from and until`),
+  )
+
+  with_mall(() => {
+    write_weekly_mall(["B1,Tora,a.mp4,15,1,east,{cells}"])
+    expect run_command("preview mall --date 2999-01-{day}")
+      == refusal("bookings.csv line 2: weekdays {message}")
+  })
+}
+
+test "the outlook leaves out a booking whose weekdays miss the range" with scenarios {
+  with_mall(() => {
+    write_weekly_mall(["B1,Tora,late.mp4,15,1,east,2999-01-14,2999-01-24,sat;sun"])
+    expect run_command("outlook mall --date 2999-01-21") == CommandResult {
+      stdout: """
+        2999-01-21 to 2999-01-24: placed 0 of 0 bookings
+          gate: 50 s unbooked, new loop
+
+        Placed 0 of 0 bookings in full from 2999-01-21 to 2999-01-24.
+
+        """,
+    }
+  })
+}
