@@ -2,7 +2,7 @@
 // nothing of stretches until it prints them, and shares no code with the real one.
 import server/scenarios { CommandResult }
 import ./mall { Item, Mall, Screen }
-import ./samples { january }
+import ./samples { is_due, january }
 
 // What `preview` said of a day in January, with every clip there.
 pub data Preview { day: Int, said: CommandResult }
@@ -30,7 +30,7 @@ fn Preview.plays(self, on: Screen, mall: Mall) -> List<Item> {
   })
 }
 
-fn Preview.needs(self, item: Item) -> Bool { item.first_day.day <= @day <= last_day(item) }
+fn Preview.needs(self, item: Item) -> Bool { is_due(item, @day) }
 
 fn Preview.places(self, booking: Item) -> Bool {
   @has_loops()
@@ -38,7 +38,6 @@ fn Preview.places(self, booking: Item) -> Bool {
     and not @section("Not placed:").any(line => line.starts_with("{booking.id},"))
 }
 
-fn last_day(item: Item) -> Int { item.last_day?.day else 31 }
 fn bookings_of(mall: Mall) -> List<Item> { mall.items.filter(item => item.kind is :booking(_)) }
 
 // `previews` has each day of the range, and `absent` names the clips that are missing or empty.
@@ -73,9 +72,7 @@ fn stretch_lines(mall: Mall, previews: [Preview]) -> Text {
       == day_lines(mall, previews[start], previews[start])
 
     is_last = at == previews.size - 1
-      or mall.items.any(
-        item => item.first_day.day == preview.day + 1 or last_day(item) == preview.day
-      )
+      or mall.items.any(item => preview.needs(item) != previews[at + 1].needs(item))
     if is_last {
       text += "{january(previews[start].day)} to {january(preview.day)}: "
         + day_lines(mall, preview, previews.get(start - 1))

@@ -8,7 +8,8 @@ import server/scenarios {
 import ./daily
 import ./mall { Item, Mall }
 import ./model
-import ./samples { during, has_rivals_together, ids, january, random_mall, required }
+import ./samples { during, has_rivals_together, ids, january, random_mall, required, with_days_off }
+import ./weekdays { every_day }
 
 const screens = "screen,zone,seconds\ngate,east,60\nhall,west,30\n"
 const shops = "shop,category\nMenya,ramen\nTora,ramen\n本屋,\n"
@@ -166,16 +167,26 @@ test "prepare makes the copies that the preview showed" with scenarios {
   })
 }
 
+fn weekdays_cell(item: Item) -> Text {
+  if item.weekdays == every_day { return "" }
+  var names = List<Text>()
+  for at, name in ["mon", "tue", "wed", "thu", "fri", "sat", "sun"] {
+    if item.weekdays.included[at] { names.push(name) }
+  }
+
+  names.join(";")
+}
+
 // Replaces the sheets. Each clip holds its item's id, so a copy shows whose it is.
 fn write_mall(mall: Mall) {
   var screen_rows = "screen,zone,seconds\n", shop_rows = Set<Text>()
-  var notice_rows = "required,id,clip,seconds,plays,zones,from,until\n"
-  var booking_rows = "shop,id,clip,seconds,plays,zones,from,until\n"
+  var notice_rows = "required,id,clip,seconds,plays,zones,from,until,weekdays\n"
+  var booking_rows = "shop,id,clip,seconds,plays,zones,from,until,weekdays\n"
   for on in mall.screens { screen_rows += "{on.name},{on.zone},{on.limit / 1000}\n" }
   for item in mall.items {
     write_file("mall/clips/{item.clip}", item.id)
     cells = "{item.id},{item.clip},{item.length / 1000},{item.plays},{item.zones.join(";")},"
-      + "{item.first_day},{item.last_day else item.first_day}\n"
+      + "{item.first_day},{item.last_day else item.first_day},{weekdays_cell(item)}\n"
     match item.kind {
       :required_notice => notice_rows += "yes,{cells}"
       :optional_notice => notice_rows += "no,{cells}"
@@ -239,6 +250,7 @@ fn prepare_and_compare(mall: Mall) {
 
 test "a drawn mall's folders match the model and the preview" (seed: Int) with scenarios {
   var rng = random.new(seed)
+  has_days_off = each(false, true)
   with_mall(() => {
     // The second mall's folders replace the first's.
     for _ in 0..2 {
@@ -246,7 +258,8 @@ test "a drawn mall's folders match the model and the preview" (seed: Int) with s
 
       // A row that ends before it starts would stop the run, as input.tests shows.
       items = drawn.items.filter(item => item.runs_on(item.first_day))
-      prepare_and_compare(Mall { ..drawn, items })
+      mall = Mall { ..drawn, items }
+      prepare_and_compare(if has_days_off { with_days_off(edit rng, mall) } else { mall })
     }
   })
 }
@@ -507,6 +520,7 @@ fn over_row(edit rng: random.Rng, items: [Item]) -> Text {
     one_of(edit rng, [
       "2027-01-01,2027-01-14", "2027/1/14,２０２７/１/１４", "1999/5/1,2026/12/31",
     ]),
+    one_of(edit rng, ["sat;sun", "木", "weekends", ""]),
   ].join(",")
 }
 
@@ -858,7 +872,8 @@ fn changing_mall(edit rng: random.Rng) -> Mall {
 test "the outlook agrees with each day's preview, and writes nothing" (seed: Int) with scenarios {
   var rng = random.new(seed)
   with_mall(() => {
-    mall = changing_mall(edit rng)
+    var mall = changing_mall(edit rng)
+    if each(false, true) { mall = with_days_off(edit rng, mall) }
     write_mall(mall)
     first = 1 + rng.below(19)
     last = first + rng.below(13)
@@ -1038,5 +1053,23 @@ test "the outlook leaves out a booking whose weekdays miss the range" with scena
 
         """,
     }
+  })
+}
+
+test "blank weekdays, all seven and no such column get the same answers" (seed: Int)
+    with scenarios {
+  var rng = random.new(seed)
+  (heading, cell) = each(("", ""), (",weekdays", ",月;火;水;木;金;土;日"))
+  commands = ["preview mall", "prepare mall out", "outlook mall"]
+  with_mall(() => {
+    write_mall(changing_mall(edit rng))
+    answers = commands.map(command => run_command(command))
+    files = files_in("out")
+    for path in ["mall/notices.csv", "mall/bookings.csv"] {
+      text = read_file(path) else panic("write_mall wrote it")
+      write_file(path, text.replace(",weekdays", heading).replace(",\n", "{cell}\n"))
+    }
+
+    expect commands.map(command => run_command(command)) == answers and files_in("out") == files
   })
 }

@@ -1,9 +1,9 @@
 // A slow model of planning for 15 January, from README.md and NOTES.md. It searches every order of
 // a loop where the planner counts, and shares no code with it.
 import ./mall { Item, Screen, Shop }
-import ./samples { has_safe_order, ids }
+import ./samples { has_safe_order, ids, is_due }
 
-pub fn is_live(item: Item) -> Bool { item.first_day.day <= 15 <= (item.last_day?.day else 31) }
+pub fn is_live(item: Item) -> Bool { is_due(item, 15) }
 
 // What each screen plays, in alphabetical order. The required notices have to fit.
 pub fn contents(screens: [Screen], items: [Item]) -> List<Text> {

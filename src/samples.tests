@@ -96,6 +96,22 @@ pub fn random_mall(edit rng: random.Rng) -> Mall {
   Mall { screens, items }
 }
 
+// Gives about half of the rows some days off, but leaves each of them a day.
+pub fn with_days_off(edit rng: random.Rng, take mall: Mall) -> Mall {
+  for edit row in mall.items {
+    week = List.filled_by(7, _ => if rng.chance(0.5) { "x" } else { "-" }).join("")
+    changed = weekly(week, row)
+    if rng.chance(0.5) and any day in 1..=31 { is_due(changed, day) } { row = changed }
+  }
+
+  mall
+}
+
+// Whether a row is due on a day in January. The models use this, and not the real calendar.
+pub fn is_due(row: Item, day: Int) -> Bool {
+  row.first_day.day <= day <= (row.last_day?.day else 31) and row.weekdays.included[(day + 3) % 7]
+}
+
 pub fn ids(plays: [Item]) -> Text { plays.map(play => play.id).join(" ") }
 
 fn are_rivals(a: Item, b: Item) -> Bool {
