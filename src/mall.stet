@@ -97,6 +97,10 @@ fn Item.next_change(self, day: Date) -> Date? {
     }
   }
 
+  // These two are for speed. A long outlook asks this of every row in every stretch.
+  if day < @first_day and @weekdays == every_day { return @first_day }
+  if @last_day is some(until) and until < day { return none }
+
   if not @runs_on(day) { return @first_run_from(day) }
   if @weekdays.next_change(day) is some(day_off) and @spans(day_off) { return day_off }
   last = try @last_day
