@@ -34,21 +34,21 @@ pub fn Item.shop(self) -> read Shop? {
 }
 
 // Whether the day is between its dates, whatever the weekday.
-pub fn Item.spans(self, day: Date) -> Bool {
+pub fn Item.spans(self, day: Date) -> Bool { @first_day <= day and day <= (@last_day else day) }
+
+pub fn Item.runs_on(self, day: Date) -> Bool {
   // Nothing runs early or after it has expired.
   claim if day < @first_day { not result }
   claim if @last_day is some(last) and last < day { not result }
 
-  // A shop gets both the first and the last day that it booked.
-  claim if @last_day is some(last) and @first_day <= day <= last { result }
+  // A shop gets just its weekdays, up to and including the first and the last day that it booked.
+  claim if @last_day is some(last) and @first_day <= day <= last { result == @weekdays.has(day) }
 
   // A notice with no last day never expires.
-  claim if @last_day is none and @first_day <= day { result }
+  claim if @last_day is none and @first_day <= day { result == @weekdays.has(day) }
 
-  @first_day <= day and day <= (@last_day else day)
+  @spans(day) and @weekdays.has(day)
 }
-
-pub fn Item.runs_on(self, day: Date) -> Bool { @spans(day) and @weekdays.has(day) }
 
 // Returns the first day on which it runs, from `day` on.
 pub fn Item.first_run_from(self, day: Date) -> Date? {
@@ -98,8 +98,8 @@ fn Item.next_change(self, day: Date) -> Date? {
   }
 
   // These two are for speed. A long outlook asks this of every row in every stretch.
+  if @last_day is some(until) and (until < day or until < @first_day) { return none }
   if day < @first_day and @weekdays == every_day { return @first_day }
-  if @last_day is some(until) and until < day { return none }
 
   if not @runs_on(day) { return @first_run_from(day) }
   if @weekdays.next_change(day) is some(day_off) and @spans(day_off) { return day_off }

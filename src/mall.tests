@@ -46,3 +46,7 @@ test "nothing changes after the last date of all, which is a Friday" {
   row = weekly(each("MTWTF--", "-----SS", "MTWTFSS"), Item { ..required("N"), last_day: none })
   expect row.next_change(Date { year: 9999, month: 12, day: 27 }) is none
 }
+
+test "a row that ends before it starts changes nothing" {
+  expect during(12, 10, sale()).next_change(january(9)) is none
+}

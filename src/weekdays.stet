@@ -6,7 +6,12 @@ pub data Weekdays { included: [Bool; 7] }
 
 pub const every_day = Weekdays { included: [true; 7] }
 
-pub fn Weekdays.has(self, day: Date) -> Bool { @included[day.weekday() - 1] }
+pub fn Weekdays.has(self, day: Date) -> Bool {
+  // A row with no list goes by its dates alone.
+  claim if self == every_day { result }
+
+  @included[day.weekday() - 1]
+}
 
 // Returns the first later day that it has if it leaves `day` out, or leaves out if it has `day`.
 pub fn Weekdays.next_change(self, day: Date) -> Date? {
