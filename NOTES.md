@@ -61,7 +61,8 @@
 - A `weekdays` list has to leave its row a day between `from` and `until`, but that day may have
   passed. If `until` is before `from`, that's reported instead.
 - Extra columns and blank rows are ignored.
-- Seconds have at most three decimals. Rows that share a clip on some day have to agree on them.
+- Seconds have at most three decimals. Rows that share a clip have to agree on them if their dates
+  overlap.
 - Rows that share a clip each get their own plays, which are spaced as repeats of one clip.
 - There's no cap on a loop's plays. Billions run out of memory, with exit code 102, before any loop is
   changed.

@@ -73,15 +73,18 @@ Then look at its days, with `tmp/signloop outlook example --date 2027-02-22 --un
 A sale fits if its row gets all of its days, and no other booking loses any. So this one can only be
 sold from 1 March. Change its row or delete it, since `prepare` takes every row as sold.
 
-- A *stretch* of days begins on the first day, when a row starts, and on the day after one ends. Each
-  takes about as long to plan as one preview, however many days it has.
+- A *stretch* of days begins on the first day, and whenever different rows are due. Each takes about
+  as long to plan as one preview, however many days it has. A row with days off adds two or more a
+  week, so give `--until` if bookings run far ahead.
+- A booking's days are those on which it's due, and a clip is only needed on its rows' due days.
 - *Unbooked* time is the limit less the required notices and the placed bookings. **It's no promise to
   a shop with competitors,** which also needs other clips to keep it from them. And optional notices
   may be using that time to keep other shops apart. So always try the row.
 - `same loop` means that the screen plays the same rows in the same order as in the stretch before. Its
   card needs no recopying, unless a clip has arrived or been replaced since you copied it.
 - `dropped on` gives the first of a booking's days on which it isn't placed though it was the day
-  before.
+  before. So a booking that's refused straight after a day off isn't called dropped. Go by its count
+  of days.
 - `no loops` means that the required notices don't fit, so no booking is placed in that stretch.
 
 | Exit code | Meaning for `outlook` |
@@ -98,11 +101,30 @@ It has the clips in `clips/`, and four sheets saved as "CSV UTF-8". Start from a
 |-|-|
 | screens.csv | `screen`, `zone`, and `seconds`, the longest that its loop may be |
 | shops.csv | `shop` and `category`. Shops of one category compete. A blank one competes with nobody |
-| bookings.csv | `id`, `shop`, `clip`, `seconds`, `plays` per loop, `zones`, `from` and `until` |
+| bookings.csv | `id`, `shop`, `clip`, `seconds`, `plays` per loop, `zones`, `from`, `until` and, if you like, `weekdays` |
 | notices.csv | the same, with `required` (yes or no) in place of `shop`. `until` may be blank |
 
 `zones` is `all`, or names such as `east;west`. Dates are `2027-01-05` or `2027/1/5`, and both ends
 are included. A clip's `seconds` is taken on trust: the file isn't measured.
+
+`weekdays` keeps a booking or a notice to certain days of the week. Here are a lunch offer, a weekend
+sale and a booking for every day:
+
+    id,shop,clip,seconds,plays,zones,from,until,weekdays
+    B1,Tora Ramen,tora.mp4,15,2,east,2027-01-01,2027-03-31,mon;tue;wed;thu;fri
+    B2,Yaesu Books,books.mp4,30,1,east,2027-01-01,2027-03-31,土;日
+    B3,Metro Coffee,metro.mp4,20,1,east,2027-01-01,2027-03-31,
+
+- The names are `mon`, `tue`, `wed`, `thu`, `fri`, `sat` and `sun`, or `月`, `火`, `水`, `木`, `金`, `土`
+  and `日`, with `;` between them. Case, width, spaces, order and repeats don't matter. A blank cell,
+  or no such column, means every day.
+- A row is *due* on the days from `from` to `until` that fall on its weekdays. On its days off it takes
+  no time, needs no clip, and is neither counted nor listed as not placed. The preview names the next
+  day on which different rows are due, and **the loops have to be replaced then.**
+- Anything else, such as `mon-fri`, `all` or `sat;`, is a mistake. So is a list that leaves the row no
+  day between its dates.
+- Whether a row is over, and whether two rows have to agree on a clip's `seconds`, go by `from` and
+  `until` alone.
 
 Categories match whatever their case, width, spaces or invisible characters, and a hiragana letter is
 the same as its katakana. So `らーめん` competes with `ラーメン`, and both are shown in the spelling that
@@ -137,10 +159,15 @@ src/rules.stet):
   optional one never plays more than its count.
 - No loop is longer than its screen's limit.
 - Competitors are never neighbors, even from the last file to the first.
-- Nothing plays that has expired, hasn't started or is for another zone.
+- Nothing plays that has expired, hasn't started or is for another zone, or on a weekday that its row
+  leaves out.
 - Planning always ends, and never panics. It only gives up if a required notice has no clip, or if
   the required notices don't fit. Running out of memory isn't covered, and a loop of billions of
   plays would do that.
+
+**Proved of the day to replace the loops** (src/mall.stet):
+- It's the first later day on which different rows are due, and there's none only if no such day
+  comes. That the preview prints it is only tested.
 
 **Proved of the step that accepts bookings** (src/admission.stet):
 - The reason for each refusal is true once all the others have been placed. With that booking added,
@@ -173,7 +200,8 @@ counts, lengths, competitors, dates and zones. It's proved that it always passes
 
 **Only tested:**
 - Reading the sheets, including which spellings count as one category and which categories overlap,
-  and so who competes.
+  and so who competes. Also which days a `weekdays` cell names, and that a blank one gets the same
+  answers as no such column.
 - That a row that's over changes neither the loops, the preview nor the exit code.
 - Finding today's date and which clips are there, and the preview's text.
 - The outlook's text and exit code, with its counts of days, `dropped on` and missing clips. These
