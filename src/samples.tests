@@ -1,5 +1,4 @@
 // Short ways for tests to build a mall. Lengths are in seconds, and everything runs all January.
-import arrays
 import random
 import time { Date }
 import ./mall { Item, Kind, Mall, Screen, Shop }
@@ -43,10 +42,9 @@ pub fn during(first: Int, last: Int, row: Item) -> Item {
 
 // `week` has a dash for each day off, as in "MTWTF--". 4 January is a Monday.
 pub fn weekly(week: Str, row: Item) -> Item {
-  Item {
-    ..row,
-    weekdays: Weekdays { included: arrays.map([0, 1, 2, 3, 4, 5, 6], at => week[at] != '-') },
-  }
+  var included = [false; 7]
+  for at, mark in week.bytes { included[at] = mark != '-' }
+  Item { ..row, weekdays: Weekdays { included } }
 }
 
 // A small cast for generated loops, so that shops and categories often repeat.
