@@ -71,6 +71,7 @@ pub fn Mall.last_booked_day(self) -> Date? {
 // Returns the first day after `day` on which different rows run.
 pub fn Mall.next_change(self, day: Date) -> Date? {
   claim if result is some(next) { day < next }
+  claim never panics
 
   // The manager is never sent to replace the loops on a day when the same rows are due.
   claim if result is some(next) {
