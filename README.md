@@ -152,8 +152,10 @@ Optional notices share what's left, each up to its `plays`. Each day is planned 
 that's placed today may not be on a later day.
 
 ## What's proved, checked and tested
-**Proved of every plan,** for the sheets as they were read (src/plan.stet, in the words of
-src/rules.stet):
+The proofs take the sheets as they were read, and stop before anything is printed. Reading the sheets
+and printing the answers are only tested.
+
+**Proved of every day's plan** (src/plan.stet, in the words of src/rules.stet):
 - Each of the day's bookings plays exactly its count on every screen of its zones, or else it plays
   nowhere and is on the list of what wasn't placed. A required notice is never on that list, and an
   optional one never plays more than its count.
@@ -166,13 +168,13 @@ src/rules.stet):
   plays would do that.
 
 **Proved of the day to replace the loops** (src/mall.stet):
-- It's the first later day on which different rows are due, and there's none only if no such day
-  comes. That the preview prints it is only tested.
+- If different rows are due on any later day, the first such day is found. Otherwise none is.
 
 **Proved of the step that accepts bookings** (src/admission.stet):
-- The reason for each refusal is true once all the others have been placed. With that booking added,
-  the screen that's named has no loop within its limit that keeps competitors apart, whichever
-  optional notices it plays. That these reasons reach the manager unchanged is only tested.
+- A booking that's refused for lack of time, or because of competitors, can't be added by itself to
+  those that were accepted. On the screen that its reason names, the loop would be too long or would
+  put competitors together, in any order and with any optional notices. A different choice of bookings
+  might still have had room for it.
 
 **Proved of every outlook,** for the sheets as they were read on its first day (src/outlook.stet, in
 the words of src/proofs/outlook.stet):
@@ -181,19 +183,18 @@ the words of src/proofs/outlook.stet):
   placed, why the others aren't, and each screen's unbooked time.
 - With every clip there, no loop changes within a stretch. From one stretch to the next, a loop is
   marked the same just when both have it, play for play.
-- A booking counts as placed in full just when it's placed in every stretch in which it runs.
-
-That these findings reach the manager unchanged is only tested.
+- A booking counts as placed in full just when it's placed in every stretch in which it's due. That
+  every booking with a due day in the range is listed and counted is only tested.
 
 **Proved of the files** (src/folders.stet and src/main.stet):
 - `preview` and `outlook` write no files. `prepare` never writes loops for a day before the one that
   it takes for today.
 - `prepare` copies no clip and clears no folder until it has found that the mall's folder isn't inside
-  OUT, and that OUT is empty or has its mark.
-- It doesn't read the sheets or the date until it has taken the lock that other runs wait for.
-- It only swaps in new folders once it has made one copy for each play, from that play's clip, with
-  no failure. The proof stops at the calls that copy. The paths that they're given, the swap itself
-  and what ends up on the disk are only tested.
+  OUT, and that OUT is empty or has the `.signloop` that an earlier run leaves.
+- Runs of `prepare` on one OUT take turns. It's proved that each takes a lock before it reads the
+  sheets or the date. That the lock keeps other runs out until the folders are replaced is only tested.
+- `prepare` only swaps in new folders once it has made one copy for each play, from that play's clip,
+  with no failure. The copies' paths, the swap itself and what ends up on the disk are only tested.
 
 **Checked on every run** as well: before anything is shown or copied, a separate audit tests the
 counts, lengths, competitors, dates and zones. It's proved that it always passes.
