@@ -71,6 +71,18 @@ ln -s cards/screens/masters linked/clips
 expect_exit 2 "$PROGRAM" prepare linked linked/cards --date 2999-02-01
 diff -r mall/clips linked/cards/screens/masters
 
+# A clip that's linked into OUT isn't deleted on the day before its booking starts.
+cp -R mall early
+echo B4,Take,fair.mp4,5,1,east,2999-03-02,2999-03-31 >> early/bookings.csv
+expect_exit 0 "$PROGRAM" prepare early early-cards --date 2999-03-01
+mkdir early-cards/screens/masters
+echo only copy > early-cards/screens/masters/fair.mp4
+ln -s ../../early-cards/screens/masters/fair.mp4 early/clips/
+expect_exit 2 "$PROGRAM" prepare early early-cards --date 2999-03-01
+expect_text err clips/fair.mp4
+expect_text early/clips/fair.mp4 'only copy'
+expect_exit 0 "$PROGRAM" preview early --date 2999-03-01
+
 # A link to a player's own folder isn't quietly cut, which would leave its expired clips playing.
 expect_exit 0 "$PROGRAM" prepare mall shared --date 2999-02-01
 mv shared/screens/改札 player
