@@ -57,3 +57,57 @@ for out in cards mall/cards; do
   "$PROGRAM" prepare site/mall "site/$out" --date 2999-01-01 > said
   [ "$(ls "site/$out/screens/gate")" = 001_exit.png ]
 done
+
+out=cards
+
+# Links the clip fair.mp4 to $1, and prepares a Tuesday. If there's a $2, a notice with those dates
+# and weekdays names the clip.
+try_clip() {
+  start_again
+  mkdir -p site/mall/clips/sub site/mall/clips2 site/cards/.signloop/new site/cards/.signloop/old
+  for folder in . mall/clips/sub mall/clips2 cards/screens cards/.signloop/new cards/.signloop/old; do
+    echo fair > "site/$folder/master"
+  done
+
+  ln -s ../../../cards/screens/master site/mall/clips/sub/onward
+  ln -s ../../mall/clips/sub/master site/cards/screens/back
+  ln -s "$1" site/mall/clips/fair.mp4
+  echo id,clip,seconds,plays,zones,required,from,until,weekdays > site/mall/notices.csv
+  [ -z "$2" ] || echo "F,fair.mp4,5,1,all,no,$2" >> site/mall/notices.csv
+  before=$(snapshot)
+  code=0
+  "$PROGRAM" prepare site/mall site/cards --date 2999-01-01 > said 2>&1 || code=$?
+}
+
+give_up() { echo "with a link to $target and the row '$row', got $code: $(cat said)"; exit 1; }
+
+due=2999-01-01,,tue
+for row in "$due" 2999-01-01,,sat 2999-01-02,, 2998-01-01,2998-12-31, ''; do
+  # Any way out of clips/ is refused: straight, by another link, there and back, or to nothing.
+  for target in ../../cards/screens/master "$(pwd -P)/site/cards/screens/master" \
+    ../../cards/screens/gate ../../cards/screens/gate/001_sale.mp4 \
+    ../../cards/.signloop/new/master ../../cards/.signloop/old/master \
+    sub/onward ../../cards/screens/back ../../cards/screens/gate/001_fair.mp4 \
+    .. ../shops.csv ../clips2/master ../../master ../../gone/master
+  do
+    try_clip "$target" "$row"
+    [ "$code" = 2 ] && grep -q clips/fair.mp4 said && [ "$(snapshot)" = "$before" ] || give_up
+  done
+
+  # A link within clips/ plays when it's due.
+  for target in sub/master sub/../sub/master "$(pwd -P)/site/mall/clips/sub/master"; do
+    try_clip "$target" "$row"
+    [ "$code" = 0 ] || give_up
+    [ "$row" != "$due" ] || cmp site/master site/cards/screens/gate/001_fair.mp4
+  done
+
+  # One that stays inside, but leads to no file, only matters when it's due.
+  for target in gone exit.png/gone sub . fair.mp4; do
+    try_clip "$target" "$row"
+    case "$row:$target" in
+      "$due:fair.mp4") [ "$code" = 2 ] || give_up ;;
+      "$due:"*) [ "$code" = 1 ] || give_up ;;
+      *) [ "$code" = 0 ] || give_up ;;
+    esac
+  done
+done
