@@ -25,6 +25,7 @@
 13. No loop holds a row on a weekday that the row leaves out.
 14. Sheets with no `weekdays` column, or with it all blank, get the answers that their dates alone
     give.
+15. `prepare` never deletes or changes a file that a clip links to, on any day.
 
 ## Other rules that a user would notice
 - Each shop has at most one category, and two different shops of one category compete. If a shop
@@ -49,8 +50,8 @@
   which plans as if those clips had arrived, and says `no loops` where the notices don't fit.
 - A mistake in any row that isn't over stops the run for every screen. The old loops then stay,
   expired clips and all, until it's mended.
-- A clip that's a link out of `clips/` stops the run. One that can't be read stops `prepare`, but
-  `preview` and `outlook` don't open the clips.
+- A clip that can't be read stops `prepare`, but `preview` and `outlook` don't open the clips.
+- A link that dangles or loops within `clips/` only matters on a day that needs it.
 - Names and ids match whatever their case, spaces, invisible characters or character width. A clip's
   name has to be exact. Ids are unique across notices and bookings.
 - In a category, a voicing mark that's typed apart joins its letter, so `ハ゜ン` is `パン`, as `ﾊﾟﾝ` is.

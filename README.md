@@ -31,6 +31,12 @@ folder of numbered copies for each screen.
 `OUT/screens`**. OUT has to be new, empty or from an earlier run. The day is today in Tokyo, unless
 you give `--date`.
 
+`prepare` refuses to run if anything directly in `clips/` is a link that leads out of `clips/`, whether
+or not a row names it or is due. It names the link, and leaves `OUT/screens` as it was. A link that
+goes out and comes back, such as `../clips/a.mp4`, is refused too, but links within `clips/` work. One
+in a subfolder is only looked at if such a link leads to it. `preview` and `outlook` only stop at a
+link out of `clips/` if one of their days needs that clip.
+
 Players know no dates, so prepare again for the day that the preview names, or simply every morning.
 When you copy a folder to a player, delete its old files first.
 

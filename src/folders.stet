@@ -21,6 +21,7 @@ pub fn replace_all(plan: Plan, mall: Path, out: Path) {
   }
 
   claim if succeeds { install returned _ }
+  claim before install(_, _, _) { refuse_linked_clips(mall) returned _ }
 
   refuse_link("{out}/screens", "screens")
   for made in plan.loops {
@@ -36,6 +37,7 @@ pub fn replace_all(plan: Plan, mall: Path, out: Path) {
     versions = clip_versions(plan, mall)
     copy_clips(plan, mall, draft)
     refuse_changes(versions, mall)
+    refuse_linked_clips(mall)  // Copying can take minutes, in which a link may have been made.
   } catch e {
     // This gives back a full disk's space. If it fails too, the first failure is the one to report.
     io.remove_tree(draft) catch _ {}
@@ -52,6 +54,7 @@ pub fn replace_all(plan: Plan, mall: Path, out: Path) {
 pub fn take_over(out: Path, mall: Path) -> io.Lock {
   claim never uses files except [files.read, io.make_folders, io.lock]
   claim if succeeds { io.is_within(mall, out) returned false }
+  claim if succeeds { refuse_linked_clips(mall) returned _ }
   claim if succeeds {
     any io.list_names(folder) returned names {
       folder == out and (names.is_empty() or names.has(work_name))
@@ -70,6 +73,7 @@ pub fn take_over(out: Path, mall: Path) -> io.Lock {
   }
 
   refuse_link("{out}/{work_name}", work_name)
+  refuse_linked_clips(mall)
   io.make_folders("{out}/{work_name}")
   lock
 }
@@ -86,6 +90,18 @@ fn refuse_overlap(mall: Path, out: Path) {
   // A clip may be a link, but only to somewhere else in clips/.
   if io.is_within(out, "{mall}/clips") {
     fail Invalid { problems: ["OUT can't be inside the mall's clips"] }
+  }
+}
+
+// This goes by the folder and not by the rows, since a clip that isn't due can be lost too.
+fn refuse_linked_clips(mall: Path) {
+  claim if succeeds {
+    any source.links_out_of_clips(folder) returned names { folder == mall and names.is_empty() }
+  }
+
+  links = source.links_out_of_clips(mall) catch e { fail Invalid { problems: [e.unquoted()] } }
+  if not links.is_empty() {
+    fail Invalid { problems: links.map(name => "clips/{name} is a link that leads out of clips/") }
   }
 }
 

@@ -1,4 +1,5 @@
 // These tests run the real main on a simulated machine.
+import file_details
 import random
 import sim
 import server/scenarios {
@@ -467,6 +468,23 @@ test "whenever a clip changes, the loops get one whole version of it or aren't m
       expect files_in("out").is_empty() and result.stderr.contains("clips/exit.png")
       expect result.exit_code == if result.stderr.contains("missing or empty") { 2 } else { 3 }
     }
+  })
+}
+
+test "a clip that's linked into OUT during a run isn't deleted" with scenarios {
+  with_mall(() => {
+    expect run_command("prepare mall out").exit_code == 0
+    write_file("out/screens/fair.mp4", "fair")
+    before = files_in("out")
+    (result, _) = hold_up_prepare(100, () => {
+      expect not files_in("out/.signloop/new").is_empty()
+      main_host().run_function(
+        () => file_details.make_symlink("../../out/screens/fair.mp4", "mall/clips/fair.mp4")
+      )
+    })
+
+    expect files_in("out") == before
+    expect result == refusal("clips/fair.mp4 is a link that leads out of clips/")
   })
 }
 

@@ -1,4 +1,5 @@
 // Reads the manager's folder.
+import file_details
 import io
 import time { Date }
 import ./input { Invalid, Sheets }
@@ -45,4 +46,26 @@ pub fn usable_clips(folder: Path, items: [Item]) -> Set<Text> {
 pub fn usable_version(folder: Path, clip: Str) -> io.Stat? {
   found = try io.stat(clip_path(folder, clip))
   if found.kind is :file and found.size > 0 { found } else { none }
+}
+
+// Returns the names directly in clips/ that are links out of it.
+pub fn links_out_of_clips(folder: Path) -> List<Text> {
+  clips: Path = "{folder}/clips"
+  if io.stat(clips)?.kind != :folder { return [] }
+  io.list(clips)
+    .filter(entry => entry.stat.kind is :link and leads_out(clips, entry.name))
+    .map(entry => entry.name)
+}
+
+// Every step counts, since a link that comes back in may do so through OUT.
+fn leads_out(clips: Path, name: Str) -> Bool {
+  _ = file_details.resolve_inside_text(clips, name, :follow) catch e {
+    match e.reason {
+      :denied => return true
+      :missing | :not_folder | :invalid => return false  // It dangles or loops without leaving.
+      else => fail e
+    }
+  }
+
+  false
 }
