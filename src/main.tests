@@ -1091,3 +1091,39 @@ test "blank weekdays, all seven and no such column get the same answers" (seed: 
     expect commands.map(command => run_command(command)) == answers and files_in("out") == files
   })
 }
+
+test "two stray quotes don't hide a required notice" with scenarios {
+  with_mall(() => {
+    write_weekly_mall(["B1,Tora,a.mp4,15,1,east,2999-01-01,2999-01-31,"])
+    write_clips(["drill.png"])
+    write_file(
+      "mall/notices.csv",
+      """
+        id,clip,seconds,plays,zones,from,until,required,memo
+        N1,n.png,10,1,east,2999-01-01,,yes,"check with the fire office
+        N2,drill.png,5,1,east,2999-01-01,,yes,for the 55"
+        """,
+    )
+
+    expect run_command("preview mall --date 2999-01-14")
+      == refusal("notices.csv line 2: a quote closes on a later line, and may hide a row")
+  })
+}
+
+test "ditto marks don't hide a booking in a row that's over" with scenarios {
+  with_mall(() => {
+    write_weekly_mall([])
+    write_file(
+      "mall/bookings.csv",
+      """
+        id,shop,clip,seconds,plays,zones,from,until,memo
+        B1,Tora,a.mp4,15,1,east,2999-01-01,2999-01-05,"
+        B2,Books,b.mp4,30,1,east,2999-01-01,2999-01-31,"
+        """,
+    )
+
+    expect run_command("prepare mall out --date 2999-01-14")
+      == refusal("bookings.csv line 2: a quote closes on a later line, and may hide a row")
+    expect files_in("out").is_empty()
+  })
+}
