@@ -109,3 +109,53 @@ test "weekdays match whatever their case, width, spaces, order or repeats" {
     == [false, false, false, false, false, true, true]
   expect cell(each("", "月;火;水;木;金;土;日")).weekdays("x") == every_day
 }
+
+// Reads a sheet that needs just the column `id`, and returns its count of rows and its problems.
+fn count_rows(lines: [List<Text>], ending: Str = "\n") -> (Int, List<Text>) {
+  var count = 0
+  text = lines.map(cells => cells.join(",")).join(ending)
+  problems = read_rows("f.csv", text, ["id"], _ => { count += 1 })
+  (count, problems)
+}
+
+// The headings and then the rows, each with an id and some memos.
+fn plain_lines(width: Size, rows: Size) -> List<List<Text>> {
+  List.filled_by(rows + 1, line => {
+    var cells: List<Text> = [if line == 0 { "id" } else { "{line}" }]
+    cells.grow_to(width, "memo")
+    cells
+  })
+}
+
+const hidden_row = "a quote closes on a later line, and may hide a row"
+
+test "wherever two stray quotes fall, every row is read or the sheet is refused" {
+  (width, rows, ending) = (each(2..=4), each(1..=3), each("\n", "\r\n", "\r"))
+  cell_count = width * (rows + 1)
+  for first in 0..cell_count {
+    for second in first + 1..cell_count {
+      for (opening, closing) in [(`"x`, `x"`), (`"`, `"`), (`"x`, `"`), (`"`, `x"`)] {
+        var lines = plain_lines(width, rows)
+        for (at, shape) in [(first, opening), (second, closing)] {
+          edit damaged = lines[at / width][at % width]
+          damaged = shape.replace("x", damaged)
+        }
+
+        (count, problems) = count_rows(lines, ending)
+        expect count == rows or not problems.is_empty()
+      }
+    }
+  }
+}
+
+test "a quoted cell is refused just if it has a line break and a row's worth of commas" {
+  (width, line, commas) = (each(2..=4), each(0..=2), each(0..=4))
+  (gap, gap_at) = (each("\n", "\r\n", "\r", " "), each(0..=commas))
+  var lines = plain_lines(width, 2)
+  lines[line][each(1..width)] = "\"{",".repeat(gap_at)}{gap}{",".repeat(commas - gap_at)}\""
+  if gap != " " and commas >= width - 1 {
+    expect count_rows(lines).1 == ["f.csv line {line + 1}: {hidden_row}"]
+  } else {
+    expect count_rows(lines) == (2, [])
+  }
+}
