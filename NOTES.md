@@ -1,6 +1,9 @@
 # Notes
 
 ## Open questions
+- Is one more refusal for quotes wanted? Counting a cell's commas misses a quote that opens in the
+  headings and closes in an earlier column of the last row. Rule 16 forbids that, so it's refused too,
+  as README.md says. A sheet with no rows and a real heading of two lines can look the same.
 - Should `dropped on` look back over a booking's days off? Its rule says "though it was the day
   before", and that's kept. So a weekend booking that plays on Sunday and is refused from the next
   Saturday on gets no `dropped on`. The lost days still show in its count, its stretches and the exit
@@ -26,6 +29,7 @@
 14. Sheets with no `weekdays` column, or with it all blank, get the answers that their dates alone
     give.
 15. `prepare` never deletes or changes a file that a clip links to, on any day.
+16. Stray quotes never hide a row without stopping the run.
 
 ## Other rules that a user would notice
 - Each shop has at most one category, and two different shops of one category compete. If a shop

@@ -152,6 +152,17 @@ counts as absent, whatever its other cells say. So its shop or zone may be gone,
 use its id or give its clip other seconds. Any other mistake stops the run, and so does a row of any
 age that has the wrong number of cells or a stray quote.
 
+Two stray quotes, such as ditto marks, make one cell of all that's between them. So in any sheet, a
+cell is refused if it has both a line break and at least as many commas as lie between the sheet's
+headings. That includes the headings, and rows that are over:
+
+    notices.csv line 2: a quote closes on a later line, and may hide a row
+
+Other memos of several lines are fine. If a real one is refused, take out some commas or its line
+breaks. A row that has too few cells as well as a stray quote can still pass for a memo's second line.
+A sheet with no rows is also refused if its headings look like headings and a row: their first line has
+every column that's needed, and their last has at least as many commas.
+
 Required notices get their time first. Bookings follow from the top of the sheet down, each on all of
 its screens or on none, though one may go ahead of its turn to keep earlier competitors apart.
 Optional notices share what's left, each up to its `plays`. Each day is planned afresh, so a booking

@@ -43,6 +43,8 @@ pub fn read_rows(
   {
     var reader = csv.reader(text, ',')
     names = (next_row(edit reader) else []).map(name => key(name))
+    (headings, heading_line) = (reader.row, reader.line)
+    if may_hide_row(headings, names.size) { return [stray_quote(file, heading_line)] }
     missing = columns.filter(column => not names.has(column))
     if not missing.is_empty() {
       return missing.map(column => "{file}: the column {column} is missing")
@@ -52,7 +54,14 @@ pub fn read_rows(
       fail csv.ParseError { line: reader.line, kind: :duplicate_column }
     }
 
+    var has_rows = false
     while next_row(edit reader) is some(row) {
+      has_rows = true
+      if may_hide_row(reader.row, names.size) {
+        problems.push(stray_quote(file, reader.line))
+        continue
+      }
+
       if row.size != names.size {
         fail csv.ParseError { line: reader.line, kind: :wrong_cell_count }
       }
@@ -62,11 +71,34 @@ pub fn read_rows(
       for at, name in names { cells[name] = row[at] }
       add(Row { cells }) catch e { problems.push("{file} line {reader.line}: {e.message}") }
     }
+
+    if not has_rows and end_in_row(headings, columns) { return [stray_quote(file, heading_line)] }
   } catch e {
     problems.push("{file} line {e.line}: {e.kind.message()}")
   }
 
   problems
+}
+
+const line_breaks = ascii_set("\r\n")
+
+// Two stray quotes in one column make a cell of all that's between them, which includes a row's
+// worth of commas. The cells have to be untrimmed, since the line break may be at either end.
+fn may_hide_row(cells: [Text], width: Size) -> Bool {
+  cells.any(cell => cell.find_in(line_breaks) is not none and cell.count(",") >= width - 1)
+}
+
+// A stray quote in the headings that closes in an earlier column of a row makes more headings of
+// that row's cells. A later row would then be too short, but there may be none.
+fn end_in_row(headings: [Text], columns: [Text]) -> Bool {
+  text = headings.join(",")
+  [first, .., last] = text.split_in(line_breaks) else return false
+  names = first.split(',').map(name => key(name))
+  columns.all(column => names.has(column)) and last.count(",") >= names.size - 1
+}
+
+fn stray_quote(file: Str, line: Size) -> Text {
+  "{file} line {line}: a quote closes on a later line, and may hide a row"
 }
 
 // Returns the cells of the next row that isn't blank.

@@ -159,3 +159,14 @@ test "a quoted cell is refused just if it has a line break and a row's worth of 
     expect count_rows(lines) == (2, [])
   }
 }
+
+test "a sheet with no rows may have a heading of two lines, unless the second could be a row" {
+  expect counts(each("plays,\"staff\nmemo\"", "memo,\"staff\nmemo\",plays")) == ([], [])
+  expect counts("memo,plays,\"note\nfor the 55\",2,").1 == ["f.csv line 1: {hidden_row}"]
+}
+
+test "a hidden row is named before missing columns or cells, and later rows are still checked" {
+  expect counts("\n\"plays,memo\n2\",a").1 == ["f.csv line 2: {hidden_row}"]
+  expect counts("plays,memo\n\"2,a\n3,b\"\n,c").1
+    == ["f.csv line 2: {hidden_row}", "f.csv line 4: plays is blank"]
+}
