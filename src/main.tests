@@ -1127,3 +1127,56 @@ test "ditto marks don't hide a booking in a row that's over" with scenarios {
     expect files_in("out").is_empty()
   })
 }
+
+test "days under the heading 曜日 aren't taken for every day" with scenarios {
+  with_mall(() => {
+    write_weekly_mall([])
+    write_file(
+      "mall/bookings.csv",
+      "{bookings.lines()[0]},曜日\nB1,Tora,a.mp4,15,1,east,2999-01-01,2999-01-31,sat;sun\n",
+    )
+
+    expect run_command("preview mall --date 2999-01-14")
+      == refusal(`bookings.csv: the heading "曜日" looks like weekdays, which is missing`)
+  })
+}
+
+test "days under the heading Week_Day aren't taken for every day" with scenarios {
+  with_mall(() => {
+    write_weekly_mall(["B1,Tora,a.mp4,15,1,east,2999-01-01,2999-01-31,"])
+    write_file(
+      "mall/notices.csv",
+      "{notices.lines()[0]},Week_Day\nN1,n.png,10,1,east,2999-01-01,,yes,sun\n",
+    )
+
+    expect run_command("outlook mall --date 2999-01-14")
+      == refusal(`notices.csv: the heading "Week_Day" looks like weekdays, which is missing`)
+  })
+}
+
+test "a heading like weekdays beside the real one is ignored, as are long memos" with scenarios {
+  with_mall(() => {
+    write_weekly_mall([])
+    write_file(
+      "mall/bookings.csv",
+      """
+        id,shop,clip,seconds,plays,zones,from,until,weekdays,開始曜日,memo
+        B1,Tora,a.mp4,15,1,east,2999-01-01,2999-01-31,mon,火,"paid: 1,2,3,4,5,
+        6,7,8,9,10"
+        B2,Books,b.mp4,30,1,east,2999-01-01,2999-01-31,sat;sun,火,"1,2,3,4,5,6,7,8,9,10,11"
+        """,
+    )
+
+    expect run_command("preview mall --date 2999-01-14") == CommandResult {
+      stdout: """
+        gate (zone east): 25 s of 60 s
+          001_n.png  10 s  N1  required notice
+          002_a.mp4  15 s  B1  Tora (ramen)
+
+        Placed 1 of 1 booking for 2999-01-14.
+        Replace these loops before opening on 2999-01-15, when the clips that are due change.
+
+        """,
+    }
+  })
+}
