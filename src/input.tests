@@ -360,3 +360,54 @@ test "a row whose last weekday has passed isn't over before its until" {
   expect problems(weekly_sheets(booking: "A,Gone,k.mp4,5,1,all,2026/12/1,2027/1/1,mon"))
     == `bookings.csv line 2: shop "Gone" isn't in shops.csv`
 }
+
+// Types a word in mixed case and width, with gaps and marks between its letters.
+fn mistype(edit rng: random.Rng, word: Str) -> Text {
+  gaps: List<Text> = ["_", "-", "\u{ff3f}", "\u{ff0d}", " ", "\u{3000}", "\u{200b}"]
+  var typed = ""
+  for c in word.chars {
+    if not typed.is_empty() and rng.chance(0.2) { typed += gaps[rng.below(gaps.size)] }
+    letter = if rng.chance(0.3) { unicode.upper_char(c) } else { c }
+    if c is 'a'..='z' and rng.chance(0.3) and Char.of(u32(Int(letter) + 0xfee0)) is some(wide) {
+      typed.push_char(wide)
+    } else {
+      typed.push_char(letter)
+    }
+  }
+
+  typed
+}
+
+test "a heading that speaks of weekdays is refused, unless the real column is there" (seed: Int) {
+  var rng = random.new(seed)
+  heading =
+    mistype(edit rng, each("weekday", "week_days", "曜日", "放映曜日", "曜日指定", "weekdays only"))
+  given = weekly_sheets(booking: "B,Keys,k.mp4,5,1,all,2027/1/1,2027/1/31,{each("sat;sun", "")}")
+  instead = Sheets {
+    ..given,
+    notices: given.notices.replace("weekdays", heading),
+    bookings: given.bookings.replace("weekdays", heading),
+  }
+
+  expect problems(instead) == """
+    notices.csv: the heading "{heading}" looks like weekdays, which is missing
+    bookings.csv: the heading "{heading}" looks like weekdays, which is missing
+    """
+
+  beside = Sheets {
+    screens: with_mondays_under(heading, given.screens),
+    shops: with_mondays_under(heading, given.shops),
+    notices: with_mondays_under(heading, given.notices),
+    bookings: with_mondays_under(heading, given.bookings),
+  }
+
+  expect parse(beside, january(1)) == parse(given, january(1))
+}
+
+fn with_mondays_under(heading: Str, text: Str) -> Text { "{heading},{text.lines().join("\nmon,")}" }
+
+test "any other mistyped heading is ignored" {
+  heading = each("days", "wekdays", "week.days", "day of week", "曜", "ようび")
+  given = Sheets { ..sheets(), bookings: with_mondays_under(heading, sheets().bookings) }
+  expect parse(given, january(1)) == parse(sheets(), january(1))
+}
