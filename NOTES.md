@@ -27,7 +27,7 @@
 12. The outlook writes no files.
 13. No loop holds a row on a weekday that the row leaves out.
 14. Sheets with no `weekdays` column, or with it all blank, get the answers that their dates alone
-    give.
+    give. But a sheet with no such column is refused if a heading looks like it, as README.md says.
 15. `prepare` never deletes or changes a file that a clip links to, on any day.
 16. Stray quotes never hide a row without stopping the run.
 
@@ -65,7 +65,7 @@
   reported for an overlap.
 - A `weekdays` list has to leave its row a day between `from` and `until`, but that day may have
   passed. If `until` is before `from`, that's reported instead.
-- Extra columns and blank rows are ignored.
+- Extra columns and blank rows are ignored, apart from README.md's rules on quotes and `weekdays`.
 - Seconds have at most three decimals. Rows that share a clip have to agree on them if their dates
   overlap.
 - Rows that share a clip each get their own plays, which are spaced as repeats of one clip.

@@ -124,6 +124,11 @@ sale and a booking for every day:
 - The names are `mon`, `tue`, `wed`, `thu`, `fri`, `sat` and `sun`, or `月`, `火`, `水`, `木`, `金`, `土`
   and `日`, with `;` between them. Case, width, spaces, order and repeats don't matter. A blank cell,
   or no such column, means every day.
+- If bookings.csv or notices.csv has no `weekdays` column, any heading in it that contains `weekday`
+  or `曜日` is refused, whatever its rows hold. Case, width, spaces, invisible characters, `_` and `-`
+  don't hide it, so `Week_Days` is refused. Rename it, or add a real `weekdays` column, beside which it's
+  ignored. **Any other mistyped heading is still ignored,** so rows under `days` or `wekdays` play
+  every day.
 - A row is *due* on the days from `from` to `until` that fall on its weekdays. On its days off it takes
   no time, needs no clip, and is neither counted nor listed as not placed. The preview names the next
   day on which different rows are due, and **the loops have to be replaced then.**

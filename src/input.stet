@@ -4,12 +4,13 @@ import ./categories { Categories }
 import ./mall { Item, Kind, Mall, Screen, Shop }
 import ./numbering { max_name_bytes }
 import ./rules { have_own_ids }
-import ./sheet { Mistake, Row, key, read_rows }
+import ./sheet { Mistake, OptionalColumn, Row, key, read_rows }
 
 pub data Sheets { screens: Text, shops: Text, notices: Text, bookings: Text }
 pub data Invalid { problems: List<Text> }
 
 const item_columns: List<Text> = ["id", "clip", "seconds", "plays", "zones", "from", "until"]
+const weekdays_column = OptionalColumn { name: "weekdays", hints: ["weekday", "曜日"] }
 const every_zone = "all"
 
 // Leaves out the notices and bookings that are over by `day`.
@@ -38,14 +39,14 @@ pub fn parse(sheets: Sheets, day: Date) -> Mall {
     sheets.notices,
     item_columns + ["required"],
     row => if not is_over(row, day) { draft.add_notice(row) },
-    optional: ["weekdays"],
+    optional: [weekdays_column],
   )
   problems += read_rows(
     "bookings.csv",
     sheets.bookings,
     item_columns + ["shop"],
     row => if not is_over(row, day) { draft.add_booking(row) },
-    optional: ["weekdays"],
+    optional: [weekdays_column],
   )
   if not problems.is_empty() { fail Invalid { problems } }
 

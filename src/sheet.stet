@@ -30,6 +30,14 @@ fn tidy(cell: Str) -> Str {
   if cell.chars.all(is_unseen) { "" } else { unicode.trim(cell) }
 }
 
+// A column that a sheet may leave out, unless another heading contains one of the `hints`.
+pub data OptionalColumn { name: Text, hints: List<Text> }
+
+fn OptionalColumn.resembles(self, heading: Str) -> Bool {
+  letters = key(heading).replace("_", "").replace("-", "")
+  @hints.any(hint => letters.contains(hint))
+}
+
 // Passes each row that isn't blank to `add`, and returns a message for each mistake. The file needs
 // all of `columns`. An `optional` one that it lacks is read as blank, and any others are ignored.
 pub fn read_rows(
@@ -37,7 +45,7 @@ pub fn read_rows(
   text: Str,
   columns: [Text],
   add: fn(Row) fails Mistake,
-  optional: [Text] = [],
+  optional: [OptionalColumn] = [],
 ) -> List<Text> {
   var problems = List<Text>()
   {
@@ -45,12 +53,11 @@ pub fn read_rows(
     names = (next_row(edit reader) else []).map(name => key(name))
     (headings, heading_line) = (reader.row, reader.line)
     if may_hide_row(headings, names.size) { return [stray_quote(file, heading_line)] }
-    missing = columns.filter(column => not names.has(column))
-    if not missing.is_empty() {
-      return missing.map(column => "{file}: the column {column} is missing")
-    }
+    missing = missing_columns(file, headings, columns, optional)
+    if not missing.is_empty() { return missing }
 
-    if (columns + optional).any(column => names.count(name => name == column) > 1) {
+    known = columns + optional.map(column => column.name)
+    if known.any(column => names.count(name => name == column) > 1) {
       fail csv.ParseError { line: reader.line, kind: :duplicate_column }
     }
 
@@ -67,7 +74,7 @@ pub fn read_rows(
       }
 
       var cells = Map<Text, Text>()
-      for column in optional { cells[column] = "" }
+      for column in optional { cells[column.name] = "" }
       for at, name in names { cells[name] = row[at] }
       add(Row { cells }) catch e { problems.push("{file} line {reader.line}: {e.message}") }
     }
@@ -75,6 +82,29 @@ pub fn read_rows(
     if not has_rows and end_in_row(headings, columns) { return [stray_quote(file, heading_line)] }
   } catch e {
     problems.push("{file} line {e.line}: {e.kind.message()}")
+  }
+
+  problems
+}
+
+// Returns a message for each column that's needed, and each heading that may be a mistyped one.
+fn missing_columns(
+  file: Str,
+  headings: [Text],
+  columns: [Text],
+  optional: [OptionalColumn],
+) -> List<Text> {
+  names = headings.map(heading => key(heading))
+  var problems: List<Text> = columns
+    .filter(column => not names.has(column))
+    .map(column => "{file}: the column {column} is missing")
+  for column in optional {
+    if names.has(column.name) { continue }
+    problems += headings
+      .filter(heading => column.resembles(heading))
+      .map(
+        heading => "{file}: the heading \"{tidy(heading)}\" looks like {column.name}, which is missing"
+      )
   }
 
   problems
