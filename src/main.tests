@@ -1180,3 +1180,52 @@ test "a heading like weekdays beside the real one is ignored, as are long memos"
     }
   })
 }
+
+test "the outlook shows a booking that's pushed out during its days off" with scenarios {
+  stretches_from_14th = """
+    2999-01-14 to 2999-01-15: placed 0 of 0 bookings
+      gate: 50 s unbooked, new loop
+    2999-01-16 to 2999-01-18: placed 1 of 1 booking
+      gate: 10 s unbooked, new loop
+    2999-01-19 to 2999-01-20: placed 1 of 2 bookings
+      gate: 10 s unbooked, same loop
+      Not placed: B1, Tora (ramen): needs 1 x 15 s, but gate has 10 s unbooked
+    """
+
+  with_mall(() => {
+    write_weekly_mall([
+      "B0,Books,b.mp4,40,1,east,2999-01-16,2999-01-20,",
+      "B1,Tora,a.mp4,15,1,east,2999-01-01,2999-01-20,sat;sun",
+    ])
+    expect run_command("outlook mall --date 2999-01-12") == CommandResult {
+      exit_code: 1,
+      stdout: """
+        2999-01-12 to 2999-01-13: placed 1 of 1 booking
+          gate: 35 s unbooked, new loop
+        {stretches_from_14th}
+
+        Bookings:
+          B0, Books: 5 of 5 days
+          B1, Tora (ramen): 2 of 4 days, dropped on 2999-01-19
+
+        Placed 1 of 2 bookings in full from 2999-01-12 to 2999-01-20.
+
+        """,
+    }
+
+    // It isn't dropped if the day on which it was placed is outside the range.
+    expect run_command("outlook mall --date 2999-01-14") == CommandResult {
+      exit_code: 1,
+      stdout: """
+        {stretches_from_14th}
+
+        Bookings:
+          B0, Books: 5 of 5 days
+          B1, Tora (ramen): 0 of 2 days
+
+        Placed 1 of 2 bookings in full from 2999-01-14 to 2999-01-20.
+
+        """,
+    }
+  })
+}
