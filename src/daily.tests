@@ -108,13 +108,11 @@ fn booking_line(item: Item, previews: [Preview]) -> Text {
   :booking(shop) = item.kind else panic("only a booking gets a line")
   var text = "  {item.id}, {shop.name}"
   if shop.category is some(category) { text += " ({category})" }
-  text += ": {previews.count(preview => preview.places(item))} of "
-    + previews.count(preview => preview.needs(item)).with_noun("day")
-  for at in 1..previews.size {
-    if previews[at - 1].places(item)
-        and previews[at].needs(item)
-        and not previews[at].places(item) {
-      return "{text}, dropped on {january(previews[at].day)}\n"
+  due = previews.filter(preview => preview.needs(item))
+  text += ": {due.count(preview => preview.places(item))} of {due.size.with_noun("day")}"
+  for at in 1..due.size {
+    if due[at - 1].places(item) and not due[at].places(item) {
+      return "{text}, dropped on {january(due[at].day)}\n"
     }
   }
 

@@ -1,5 +1,6 @@
 import ./mall { Item, Screen }
-import ./samples { booking, during, january, optional, required, screen, weekly }
+import ./samples { booking, during, is_due, january, optional, required, screen, weekly }
+import ./weekdays { Weekdays }
 
 fn for_january(screens: [Screen], items: [Item]) -> Outlook {
   Outlook(Mall { screens, items }, Period { first: january(1), last: january(31) }, Set())
@@ -79,11 +80,29 @@ test "a day off is neither counted nor a drop" {
   expect last_tally([weekly("-----SS", booking("A", none))]) == (10, 10, none)
 }
 
-test "a booking with days off is only dropped if it was placed the very day before" {
+test "a booking with days off is dropped if it was placed on its previous due day" {
   weekends = weekly("-----SS", booking("B", none))
-  expect last_tally([during(9, 31, booking("A", none)), weekends]) == (2, 10, none)
+  expect last_tally([during(9, 31, booking("A", none)), weekends]) == (2, 10, january(9))
   expect last_tally([during(9, 9, booking("A", none)), during(17, 17, required("N")), weekends])
     == (8, 10, january(17))
+}
+
+test "whichever days a booking loses, it's dropped on the first that follows one it got" (
+  week: [Bool; 7],
+  is_taken: [Bool; 31],
+) {
+  row = Item { ..booking("B", none), weekdays: Weekdays { included: week } }
+  due = List.filled_by(31, at => at + 1).filter(day => is_due(row, day))
+  if due.is_empty() { return }
+
+  var higher = List<Item>()
+  for day in 1..=31 {
+    if is_taken[day - 1] { higher.push(during(day, day, booking("A{day}", none))) }
+  }
+
+  placed = due.filter(day => not is_taken[day - 1])
+  dropped = due.first_where(day => is_taken[day - 1] and placed.any(earlier => earlier < day))
+  expect last_tally(higher + [row]) == (placed.size, due.size, dropped.map(day => january(day)))
 }
 
 test "a clip is first needed on one of its row's weekdays" {
