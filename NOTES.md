@@ -4,10 +4,6 @@
 - Is one more refusal for quotes wanted? Counting a cell's commas misses a quote that opens in the
   headings and closes in an earlier column of the last row. Rule 16 forbids that, so it's refused too,
   as README.md says. A sheet with no rows and a real heading of two lines can look the same.
-- Should `dropped on` look back over a booking's days off? Its rule says "though it was the day
-  before", and that's kept. So a weekend booking that plays on Sunday and is refused from the next
-  Saturday on gets no `dropped on`. The lost days still show in its count, its stretches and the exit
-  code.
 
 ## Rules that must always hold
 1. An accepted booking plays exactly its promised number of times on every screen of its zones. Any

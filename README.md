@@ -88,9 +88,8 @@ sold from 1 March. Change its row or delete it, since `prepare` takes every row 
   may be using that time to keep other shops apart. So always try the row.
 - `same loop` means that the screen plays the same rows in the same order as in the stretch before. Its
   card needs no recopying, unless a clip has arrived or been replaced since you copied it.
-- `dropped on` gives the first of a booking's days on which it isn't placed though it was the day
-  before. So a booking that's refused straight after a day off isn't called dropped. Go by its count
-  of days.
+- `dropped on` gives the first due day on which a booking isn't placed though it was on its previous
+  due day. Both days have to be in the range.
 - `no loops` means that the required notices don't fit, so no booking is placed in that stretch.
 
 | Exit code | Meaning for `outlook` |

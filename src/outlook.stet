@@ -29,7 +29,7 @@ pub data Summary { screens: List<ScreenSummary>, placed: Set<Text>, refused: Lis
 pub data ScreenSummary { name: Text, unbooked: Int, has_new_loop: Bool }
 
 // How a booking fares on its days in the range. `dropped_on` is the first on which it isn't placed
-// though it was the day before.
+// though it was on its previous one.
 pub data Tally { booking: Item, days: Int, days_placed: Int, dropped_on: Date? }
 
 pub fn Tally.is_placed_in_full(self) -> Bool { @days_placed == @days }
@@ -205,7 +205,7 @@ fn tally(booking: Item, stretches: [Stretch]) -> Tally {
     if is_current(booking, stretch.days.first) { stretch.places(booking) }
   }
 
-  var days = 0, days_placed = 0, dropped_on: Date? = none, last_placed: Date? = none
+  var days = 0, days_placed = 0, dropped_on: Date? = none
   for stretch in stretches {
     invariant days_placed <= days
 
@@ -213,8 +213,7 @@ fn tally(booking: Item, stretches: [Stretch]) -> Tally {
     days += stretch.days.count()
     if stretch.places(booking) {
       days_placed += stretch.days.count()
-      last_placed = stretch.days.last
-    } else if dropped_on is none and last_placed?.plus_days(1) == stretch.days.first {
+    } else if dropped_on is none and days_placed > 0 {
       dropped_on = stretch.days.first
     }
   }

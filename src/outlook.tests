@@ -84,7 +84,8 @@ test "a booking with days off is dropped if it was placed on its previous due da
   weekends = weekly("-----SS", booking("B", none))
   expect last_tally([during(9, 31, booking("A", none)), weekends]) == (2, 10, january(9))
   expect last_tally([during(9, 9, booking("A", none)), during(17, 17, required("N")), weekends])
-    == (8, 10, january(17))
+    == (8, 10, january(9))
+  expect last_tally([during(17, 17, required("N")), weekends]) == (9, 10, january(17))
 }
 
 test "whichever days a booking loses, it's dropped on the first that follows one it got" (
