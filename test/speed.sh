@@ -1,0 +1,61 @@
+#!/bin/bash
+# A year's outlook of a busy mall takes no longer than ten previews. The times are the processor's,
+# so other work on the machine makes little difference.
+set -eu
+
+year=2999-01-01,2999-12-31
+
+# Makes a mall with $1 screens and 30 bookings for the year, and adds the rows on standard input.
+make_mall() {
+  mkdir -p mall/clips
+  for clip in n.png w.mp4 b{0..29}.mp4; do echo "$clip" > "mall/clips/$clip"; done
+  columns=clip,seconds,plays,zones,from,until
+  printf '%s\n' "id,required,$columns" N1,yes,n.png,10,4,all,2999-01-01, > mall/notices.csv
+  echo screen,zone,seconds > mall/screens.csv
+  for ((i = 0; i < $1; i++)); do echo "s$i,z$((i % 12)),600"; done >> mall/screens.csv
+  echo shop,category > mall/shops.csv
+  for i in {0..29}; do echo "p$i,c$((i % 10))"; done >> mall/shops.csv
+  echo "id,shop,$columns,weekdays" > mall/bookings.csv
+  for i in {0..29}; do echo "B$i,p$i,b$i.mp4,5,3,all,$year,"; done >> mall/bookings.csv
+  cat >> mall/bookings.csv
+}
+
+# Runs the command $1, which prints to a file of that name, and gives its time.
+milliseconds_for() {
+  TIMEFORMAT=%3U
+  { time "$PROGRAM" "$1" mall --date 2999-01-01 > "$1"; } 2> spent || { cat spent >&2; exit 1; }
+  echo $((10#$(tr -cd 0-9 < spent)))
+}
+
+expect_quick_outlook() {
+  preview=$(milliseconds_for preview)
+  outlook=$(milliseconds_for outlook)
+  echo "$1: a preview took $preview ms, and the outlook $outlook ms"
+  [ "$outlook" -le $((10 * preview)) ]
+}
+
+# The year's day $1, counting from 1.
+day() { date -ud "2998-12-31 + $1 days" +%F; }
+
+make_mall 3 <<< "W,p0,w.mp4,15,2,z0,$year,sat;sun"
+expect_quick_outlook 'one weekend booking'
+
+# The stretch from day $1 to $2 places $3 bookings, and leaves $4 s on s0. The other loops are $5.
+stretch() {
+  echo "$(day "$1") to $(day "$2"): placed $3 of $3 bookings"
+  echo "  s0: $4 s unbooked, new loop"
+  for screen in s1 s2; do echo "  $screen: 110 s unbooked, $5 loop"; done
+}
+
+{
+  stretch 1 4 30 110 new
+  for saturday in {5..362..7}; do
+    stretch "$saturday" $((saturday + 1)) 31 80 same
+    stretch $((saturday + 2)) $((saturday < 362 ? saturday + 6 : 365)) 30 110 same
+  done
+
+  printf '\nBookings:\n'
+  for i in {0..29}; do echo "  B$i, p$i (c$((i % 10))): 365 of 365 days"; done
+  echo '  W, p0 (c0): 104 of 104 days'
+  printf '\nPlaced 31 of 31 bookings in full from 2999-01-01 to 2999-12-31.\n'
+} | diff - outlook
