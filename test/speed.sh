@@ -59,3 +59,19 @@ stretch() {
   echo '  W, p0 (c0): 104 of 104 days'
   printf '\nPlaced 31 of 31 bookings in full from 2999-01-01 to 2999-12-31.\n'
 } | diff - outlook
+
+# However the rows change, a stretch only costs the loops that are new. REVIEWS.md has SCREENS=60.
+screens=${SCREENS:-12}
+
+make_mall "$screens" < <(for week in {1..50}; do
+  echo "W$week,p0,w.mp4,15,2,z$((week % 12)),$(day $((week * 7))),$(day $((week * 7 + 6))),"
+done)
+expect_quick_outlook '50 one-week bookings'
+
+make_mall "$screens" < <(for weekday in mon tue wed thu fri sat sun; do
+  echo "$weekday,p0,w.mp4,15,2,z0;z1;z2,$year,$weekday"
+done)
+expect_quick_outlook 'a booking for each weekday'
+
+make_mall "$screens" <<< "W,p0,w.mp4,15,2,all,$year,sat;sun"
+expect_quick_outlook 'weekends on every screen'
