@@ -79,9 +79,10 @@ Then look at its days, with `tmp/signloop outlook example --date 2027-02-22 --un
 A sale fits if its row gets all of its days, and no other booking loses any. So this one can only be
 sold from 1 March. Change its row or delete it, since `prepare` takes every row as sold.
 
-- A *stretch* of days begins on the first day, and whenever different rows are due. Each takes about
-  as long to plan as one preview, however many days it has. A row with days off adds two or more a
-  week, so give `--until` if bookings run far ahead.
+- A *stretch* of days begins on the first day, and whenever different rows are due. Nearly all of the
+  time goes on putting loops in order, which is skipped for a loop that's among its screen's last seven
+  different ones. So a year of weekends costs about two previews, but each stretch that gives every
+  screen a loop that it hasn't had lately costs another.
 - A booking's days are those on which it's due, and a clip is only needed on its rows' due days.
 - *Unbooked* time is the limit less the required notices and the placed bookings. **It's no promise to
   a shop with competitors,** which also needs other clips to keep it from them. And optional notices
@@ -201,7 +202,8 @@ and printing the answers are only tested.
 the words of src/proofs/outlook.stet):
 - Each day of the range is in exactly one stretch, and the stretches are in order.
 - With every clip there, each day's plan agrees with its stretch: whether there are loops, who's
-  placed, why the others aren't, and each screen's unbooked time.
+  placed, why the others aren't, and each screen's unbooked time. That includes the loops that it
+  recalls from earlier stretches.
 - With every clip there, no loop changes within a stretch. From one stretch to the next, a loop is
   marked the same just when both have it, play for play.
 - A booking counts as placed in full just when it's placed in every stretch in which it's due. That

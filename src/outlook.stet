@@ -6,7 +6,7 @@ import ./admission { Unplaced }
 import ./audit { Loop }
 import ./mall { Item, Mall }
 import ./period { Period }
-import ./plan { PlainPlan, Plan, plain_plan }
+import ./plan { PlainPlan, Plan, RecentLoops, plain_plan }
 import ./rules { have_own_ids, is_current }
 
 pub data Outlook {
@@ -96,7 +96,7 @@ fn plan_stretches(mall: Mall, range: Period) -> List<Stretch> {
     )
   }
 
-  var stretches = List<Stretch>(), previous = List<Loop>()
+  var stretches = List<Stretch>(), previous = List<Loop>(), recent = RecentLoops()
   periods = range.stretches(mall)
   for done, days in periods {
     invariant stretches.map(stretch => stretch.days) == periods[..done]
@@ -119,13 +119,14 @@ fn plan_stretches(mall: Mall, range: Period) -> List<Stretch> {
       }
     }
 
-    plan = plan_with_every_clip(mall, days.first) catch notice {
+    plan = plan_with_every_clip(mall, days.first, recent) catch notice {
       stretches.push(Stretch { days, outcome: :no_loops(notice) })
       previous = []
       continue
     }
 
     stretches.push(Stretch { days, outcome: :planned(summarize(plan, previous)) })
+    recent.remember(plan)
     previous = plan.loops
   }
 
@@ -133,14 +134,14 @@ fn plan_stretches(mall: Mall, range: Period) -> List<Stretch> {
 }
 
 // A plan keeps a copy of its mall, so this one gets just the day's rows.
-fn plan_with_every_clip(mall: Mall, day: Date) -> Plan {
+fn plan_with_every_clip(mall: Mall, day: Date, recent: RecentLoops) -> Plan {
   proved require have_own_ids(mall.items)
   claim if succeeds { previewed(mall, day) == :made(result.loops, result.unplaced) }
   claim if fails notice { previewed(mall, day) == :stopped(notice) }
 
   items = rows_on(mall, day)
   clips = Set.of(items.map(item => item.clip))
-  Plan(Mall { screens: mall.screens, items }, day, clips)
+  Plan(Mall { screens: mall.screens, items }, day, clips, recent)
 }
 
 fn rows_on(mall: Mall, day: Date) -> List<Item> {

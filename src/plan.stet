@@ -19,6 +19,7 @@ pub type Plan {
   pub readonly day: Date,
   pub readonly loops: List<Loop>,
   pub readonly unplaced: List<Unplaced>,
+  lineups: List<Lineup>,
 }
   // Each screen has a loop, which keeps to its limit and keeps competitors apart.
   claim @loops.map(made => made.screen) == @mall.screens
@@ -49,6 +50,9 @@ pub type Plan {
   claim every item in @mall.items {
     if item.kind is :required_notice { not is_listed(item.id, @unplaced) }
   }
+  // Each loop is the one that its lineup gives, even if it was recalled.
+  claim @loops.size == @lineups.size
+    and every at, made in @loops { is_finished_as(@lineups[at], made) }
 
 spec fn is_listed(id: Text, unplaced: [Unplaced]) -> Bool {
   any each in unplaced { each.item.id == id }
@@ -61,8 +65,13 @@ fn ids_of(unplaced: [Unplaced]) -> Set<Text> {
 }
 
 // `clips` has the names of the files that can be copied. Fails with an `Unplaced` if a required
-// notice can't be shown, since no loop may go out without it.
-pub fn Plan.new(mall: Mall, day: Date, clips: Set<Text>) -> Plan {
+// notice can't be shown, since no loop may go out without it. `recent` only saves time.
+pub fn Plan.new(
+  mall: Mall,
+  day: Date,
+  clips: Set<Text>,
+  recent: RecentLoops = RecentLoops(),
+) -> Plan {
   proved require have_own_ids(mall.items)
   claim if succeeds { result.mall == mall and result.day == day }
 
@@ -116,11 +125,11 @@ pub fn Plan.new(mall: Mall, day: Date, clips: Set<Text>) -> Plan {
   refused = admit_bookings(edit lineups, ready)
   spec stages = Stages { ready, without_clips, with_notices, refused, lineups }
   unplaced.append(refused)
-  loops = finish_all(lineups)
+  loops = recent.recall_or_finish(lineups)
   left_out = ids_of(unplaced)
   proof audit_passes(mall, day, stages, loops, left_out)
   if not keeps_rules(mall, day, loops, left_out) { panic("a loop failed its audit") }
-  Plan { mall, day, loops, unplaced }
+  Plan { mall, day, loops, unplaced, lineups }
 }
 
 pub type PlainPlan = stopped(notice: Unplaced) | made(loops: List<Loop>, refused: List<Unplaced>)
@@ -137,6 +146,7 @@ pub fn plain_plan(screens: [Screen], rows: [Item]) -> PlainPlan {
 
 fn finish_all(lineups: [Lineup]) -> List<Loop> {
   proved require every lineup in lineups { lineup.has_sound_fillers() and lineup.is_uncrowded() }
+  claim result.size == lineups.size and every at, made in result { made == finish(lineups[at]) }
 
   lineups.map(lineup => finish(lineup))
 }
@@ -151,4 +161,48 @@ fn finish(lineup: Lineup) -> Loop {
   plays = lineup.plays() else panic("a booking that crowds a screen is never accepted")
   arranged = arrange(plays) else panic("a screen that isn't crowded has a safe order")
   Loop { screen: lineup.screen, plays: arranged }
+}
+
+spec fn is_finished_as(lineup: Lineup, made: Loop) -> Bool {
+  lineup.has_sound_fillers()
+    and lineup.is_uncrowded()
+    and made == finish(lineup)
+    and is_loop_of(made, lineup)
+}
+
+type KnownLoop { lineup: Lineup, made: Loop }
+  claim is_finished_as(@lineup, @made)
+
+// Each screen's latest loops, oldest first. Finding a loop's order is most of the work of planning,
+// and a screen's lineup is often one that it had on an earlier day.
+pub type RecentLoops { by_screen: Map<Text, List<KnownLoop>> }
+
+// That's enough for a different loop on each weekday, and keeps a long outlook's memory bounded.
+const loops_kept_per_screen = 7
+
+pub fn RecentLoops.new() -> RecentLoops { RecentLoops { by_screen: Map() } }
+
+pub fn RecentLoops.remember(edit self, plan: Plan) {
+  for at, lineup in plan.lineups {
+    edit kept = @by_screen.get_or_insert(lineup.screen.name, [])
+    if kept.any(known => known.lineup == lineup) { continue }
+    if kept.size == loops_kept_per_screen { _ = kept.remove(0) }
+    kept.push(KnownLoop { lineup, made: plan.loops[at] })
+  }
+}
+
+fn RecentLoops.recall(self, lineup: Lineup) -> Loop? {
+  claim if result is some(made) { is_finished_as(lineup, made) }
+  claim never panics
+
+  kept = try @by_screen.get(lineup.screen.name)
+  kept.first_where(known => known.lineup == lineup)?.made
+}
+
+fn RecentLoops.recall_or_finish(self, lineups: [Lineup]) -> List<Loop> {
+  proved require every lineup in lineups { lineup.has_sound_fillers() and lineup.is_uncrowded() }
+  claim result.size == lineups.size
+    and every at, made in result { is_finished_as(lineups[at], made) }
+
+  lineups.map(lineup => @recall(lineup) else finish(lineup))
 }
