@@ -4,6 +4,8 @@
 - Is one more refusal for quotes wanted? Counting a cell's commas misses a quote that opens in the
   headings and closes in an earlier column of the last row. Rule 16 forbids that, so it's refused too,
   as README.md says. A sheet with no rows and a real heading of two lines can look the same.
+- Does a link such as `../clips/a.mp4` lead out of `clips/`? It's taken to, as it is when `preview`
+  needs it, since the way back in could be through OUT.
 
 ## Rules that must always hold
 1. An accepted booking plays exactly its promised number of times on every screen of its zones. Any

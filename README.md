@@ -111,7 +111,9 @@ It has the clips in `clips/`, and four sheets saved as "CSV UTF-8". Start from a
 | notices.csv | the same, with `required` (yes or no) in place of `shop`. `until` may be blank |
 
 `zones` is `all`, or names such as `east;west`. Dates are `2027-01-05` or `2027/1/5`, and both ends
-are included. A clip's `seconds` is taken on trust: the file isn't measured.
+are included. A clip's `seconds` is taken on trust: the file isn't measured. Its name isn't corrected
+either. If the file's name has a voicing mark as a character of its own, as names from a Mac may, it
+doesn't match `パン.mp4` in a sheet, and the clip counts as missing.
 
 `weekdays` keeps a booking or a notice to certain days of the week. Here are a lunch offer, a weekend
 sale and a booking for every day:
@@ -142,6 +144,9 @@ the same as its katakana. So `らーめん` competes with `ラーメン`, and bo
 comes first. Nothing is translated: `ramen`, `拉麺` and `ラーメン` are still three categories. Kana match
 like this in categories alone, so `たけ` and `タケ` are two shops, zones, screens or ids.
 
+A category's marks aren't corrected. `ラ－メン`, with a dash for the long vowel, doesn't compete with
+`ラーメン`, and `coffee·tea`, with a Latin dot for `・`, doesn't overlap `coffee`.
+
 A category's *parts* are what lies between the marks `/`, `・` and `&`, of either width, leaving out
 empty ones. They're compared as categories are. If two different categories share a part, the input
 is refused, even if those shops have no bookings:
@@ -171,7 +176,8 @@ every column that's needed, and their last has at least as many commas.
 Required notices get their time first. Bookings follow from the top of the sheet down, each on all of
 its screens or on none, though one may go ahead of its turn to keep earlier competitors apart.
 Optional notices share what's left, each up to its `plays`. Each day is planned afresh, so a booking
-that's placed today may not be on a later day.
+that's placed today may not be on a later day. Where separators are scarce, the order of the screens in
+screens.csv can also decide who's placed.
 
 ## What's proved, checked and tested
 The proofs take the sheets as they were read, and stop before anything is printed. Reading the sheets
@@ -214,6 +220,8 @@ the words of src/proofs/outlook.stet):
   it takes for today.
 - `prepare` copies no clip and clears no folder until it has found that the mall's folder isn't inside
   OUT, and that OUT is empty or has the `.signloop` that an earlier run leaves.
+- Nor does it until it has looked for links out of `clips/` and found none, and it looks again before
+  the swap. Finding those links is only tested.
 - Runs of `prepare` on one OUT take turns. It's proved that each takes a lock before it reads the
   sheets or the date. That the lock keeps other runs out until the folders are replaced is only tested.
 - `prepare` only swaps in new folders once it has made one copy for each play, from that play's clip,
@@ -226,6 +234,9 @@ counts, lengths, competitors, dates and zones. It's proved that it always passes
 - Reading the sheets, including which spellings count as one category and which categories overlap,
   and so who competes. Also which days a `weekdays` cell names, and that a blank one gets the same
   answers as no such column.
+- That two stray quotes can't hide a row of a small sheet, wherever they fall, and which headings are
+  taken for a mistyped `weekdays`.
+- That a year's outlook takes at most ten previews' time, for the malls in test/speed.sh.
 - That a row that's over changes neither the loops, the preview nor the exit code.
 - Finding today's date and which clips are there, and the preview's text.
 - The outlook's text and exit code, with its counts of days, `dropped on` and missing clips. These
@@ -236,7 +247,8 @@ counts, lengths, competitors, dates and zones. It's proved that it always passes
   a slow model, on small random malls with up to two screens in a zone.
 - That the folders match the preview and that model, and their names sort in order.
 - That a link can't hide the mall's files inside OUT, or bring in a file from outside the mall's
-  folder. A link in place of a screen's folder is refused.
+  folder. A link in place of a screen's folder is refused. One that's made in `clips/` during a run is
+  noticed unless the copying is already over.
 - That a run that's held up never undoes a later one, and that the old loops stay if a clip changes
   while it's being copied. An upload that has stalled halfway isn't noticed.
 - That after a kill, a power cut, a full disk or two runs at once, the loops are all old or all new.
