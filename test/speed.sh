@@ -1,6 +1,6 @@
 #!/bin/bash
 # A year's outlook of a busy mall takes no longer than ten previews. The times are the processor's,
-# so other work on the machine makes little difference.
+# and a preview is timed both before and after, since a shared machine's speed drifts.
 set -eu
 
 year=2999-01-01,2999-12-31
@@ -28,8 +28,10 @@ milliseconds_for() {
 }
 
 expect_quick_outlook() {
-  preview=$(milliseconds_for preview)
+  before=$(milliseconds_for preview)
   outlook=$(milliseconds_for outlook)
+  after=$(milliseconds_for preview)
+  preview=$(((before + after) / 2))
   echo "$1: a preview took $preview ms, and the outlook $outlook ms"
   [ "$outlook" -le $((10 * preview)) ]
 }
