@@ -1,33 +1,24 @@
 # Notes
 
-## Open questions
-- Is one more refusal for quotes wanted? Counting a cell's commas misses a quote that opens in the
-  headings and closes in an earlier column of the last row. Rule 16 forbids that, so it's refused too,
-  as README.md says. A sheet with no rows and a real heading of two lines can look the same.
-- Does a link such as `../clips/a.mp4` lead out of `clips/`? It's taken to, as it is when `preview`
-  needs it, since the way back in could be through OUT.
-
 ## Rules that must always hold
 1. An accepted booking plays exactly its promised number of times on every screen of its zones. Any
    other booking for that day plays nowhere, and the manager is told why.
 2. No loop is longer than its screen's limit.
-3. Competing shops are never next to each other, even where the loop starts again.
+3. Two shops whose categories match, or share a part, are never next to each other, even where the
+   loop starts again.
 4. A required notice never loses a play to an advertisement.
-5. A prepared folder holds no clip that has expired, hasn't started or belongs to another zone.
+5. No loop or prepared folder holds a row that has expired, hasn't started, leaves out that weekday or
+   belongs to another zone.
 6. No booking is turned away that could be added to the loops as they stand.
-7. No folder is left half replaced, and the manager's own files are never changed.
-8. Adding or deleting a row that's over never changes a day's loops, its preview or its exit code.
-9. Two shops whose categories match, or share a part, are never neighbors in a loop.
+7. No folder is left half replaced.
+8. The manager's own files are never changed or deleted. That includes any file that a clip links to,
+   whether or not the clip is due. `preview` and `outlook` write no files at all.
+9. Adding or deleting a row that's over never changes a day's loops, its preview or its exit code.
 10. With every clip there, the outlook agrees with `preview` on each day of its range: who's placed,
-    why not, and the time unbooked.
-11. With every clip there, a screen's loop changes only where the outlook says `new loop` or
+    why not, and the time unbooked. A screen's loop changes only where it says `new loop` or
     `no loops`.
-12. The outlook writes no files.
-13. No loop holds a row on a weekday that the row leaves out.
-14. Sheets with no `weekdays` column, or with it all blank, get the answers that their dates alone
-    give. But a sheet with no such column is refused if a heading looks like it, as README.md says.
-15. `prepare` never deletes or changes a file that a clip links to, on any day.
-16. Stray quotes never hide a row without stopping the run.
+11. Stray quotes never hide a row without stopping the run, so long as every row has all of its cells.
+    One that has too few cells as well as a stray quote can pass for a memo's second line.
 
 ## Other rules that a user would notice
 - Each shop has at most one category, and two different shops of one category compete. If a shop
