@@ -12,34 +12,57 @@ import ./model
 import ./samples { during, has_rivals_together, ids, january, random_mall, required, with_days_off }
 import ./weekdays { every_day }
 
-const screens = "screen,zone,seconds\ngate,east,60\nhall,west,30\n"
-const shops = "shop,category\nMenya,ramen\nTora,ramen\n本屋,\n"
+const notice_columns = "id,clip,seconds,plays,zones,from,until,required"
+const booking_columns = "id,shop,clip,seconds,plays,zones,from,until"
 
-const notices = """
-  id,clip,seconds,plays,zones,from,until,required
-  N1,exit.png,5,2,all,2027-01-01,,yes
-  """
+// The rows of a mall's sheets, and the names of its clips. The defaults make a mall with one screen
+// and no bookings, whose notice starts in 2999.
+data MallFolder {
+  screens: List<Text> = ["gate,east,60"],
+  shops: List<Text> = ["Tora,ramen", "Books,"],
+  notice_headings: Text = notice_columns,
+  notices: List<Text> = ["N1,n.png,10,1,east,2999-01-01,,yes"],
+  booking_headings: Text = booking_columns,
+  bookings: List<Text> = [],
+  clips: List<Text> = ["a.mp4", "b.mp4", "n.png"],
+}
 
-const bookings = """
-  id,shop,clip,seconds,plays,zones,from,until
-  B1,Menya,menya.mp4,15,1,east,2027-01-01,2027-01-15
-  B2,Tora,tora.mp4,7.5,1,all,2027-01-01,2027-01-31
-  """
+// A mall whose rows are all due today.
+const two_screens = MallFolder {
+  screens: ["gate,east,60", "hall,west,30"],
+  shops: ["Menya,ramen", "Tora,ramen", "本屋,"],
+  notices: ["N1,exit.png,5,2,all,2027-01-01,,yes"],
+  bookings: [
+    "B1,Menya,menya.mp4,15,1,east,2027-01-01,2027-01-15",
+    "B2,Tora,tora.mp4,7.5,1,all,2027-01-01,2027-01-31",
+  ],
+  clips: ["exit.png", "menya.mp4", "tora.mp4"],
+}
 
-// It's noon in Tokyo on 15 January 2027.
-fn with_mall(scene: fn()) {
+// Each file's path and contents. A clip holds its name up to the dot, so a copy shows whose it is.
+fn MallFolder.files(self) -> List<(Text, Text)> {
+  var files: List<(Text, Text)> = [
+    ("mall/screens.csv", sheet("screen,zone,seconds", @screens)),
+    ("mall/shops.csv", sheet("shop,category", @shops)),
+    ("mall/notices.csv", sheet(@notice_headings, @notices)),
+    ("mall/bookings.csv", sheet(@booking_headings, @bookings)),
+  ]
+
+  for clip in @clips { files.push(("mall/clips/{clip}", clip.cut('.').0)) }
+  files
+}
+
+fn sheet(headings: Str, rows: [Text]) -> Text {
+  "{headings}\n{rows.map(row => "{row}\n").join("")}"
+}
+
+// Runs the scene on a machine that has the folder as mall/. It's noon in Tokyo on 15 January 2027.
+fn with_mall(folder: MallFolder, scene: fn()) {
+  files = folder.files()
   scenarios.run(
     main,
     autostart: false,
-    files: [
-      ("mall/screens.csv", screens),
-      ("mall/shops.csv", shops),
-      ("mall/notices.csv", notices),
-      ("mall/bookings.csv", bookings),
-      ("mall/clips/exit.png", "exit"),
-      ("mall/clips/menya.mp4", "menya"),
-      ("mall/clips/tora.mp4", "tora"),
-    ],
+    files: files.map(file => (file.0[..], file.1.bytes)),
     () => {
       move_clock(
         (time.parse("2027-01-15T12:00:00+09:00") else panic("that's a time")) - Clock.now()
@@ -49,8 +72,15 @@ fn with_mall(scene: fn()) {
   )
 }
 
+// Writes just the files that differ, since `prepare` notices a clip that's saved during its run.
+fn change_mall(folder: MallFolder) {
+  for (path, contents) in folder.files() {
+    if read_file(path) != contents { write_file(path, contents) }
+  }
+}
+
 test "the preview shows each loop, and when to replace them" with scenarios {
-  with_mall(() => {
+  with_mall(two_screens, () => {
     expect run_command("preview mall") == CommandResult {
       stdout: """
         gate (zone east): 32.5 s of 60 s
@@ -74,19 +104,18 @@ test "the preview shows each loop, and when to replace them" with scenarios {
 }
 
 test "the preview says why each booking wasn't placed" with scenarios {
-  with_mall(() => {
-    write_file("mall/clips/empty.mp4", "")
-    write_file("mall/shops.csv", "{shops}Ryu,ramen")
-    write_file(
-      "mall/bookings.csv",
-      """
-        {bookings}
-        B3,本屋,empty.mp4,5,1,all,2027-01-01,2027-01-31
-        B4,Menya,menya.mp4,15,1,all,2027-01-01,2027-01-31
-        B5,Ryu,tora.mp4,7.5,1,all,2027-01-01,2027-01-31
-        """,
-    )
+  folder = MallFolder {
+    ..two_screens,
+    shops: two_screens.shops + ["Ryu,ramen"],
+    bookings: two_screens.bookings + [
+      "B3,本屋,empty.mp4,5,1,all,2027-01-01,2027-01-31",
+      "B4,Menya,menya.mp4,15,1,all,2027-01-01,2027-01-31",
+      "B5,Ryu,tora.mp4,7.5,1,all,2027-01-01,2027-01-31",
+    ],
+  }
 
+  with_mall(folder, () => {
+    write_file("mall/clips/empty.mp4", "")
     result = run_command("preview mall")
     expect result.exit_code == 1
     expect result.stdout.contains("""
@@ -101,16 +130,17 @@ test "the preview says why each booking wasn't placed" with scenarios {
 }
 
 test "the preview notes an empty screen, and an optional notice that's cut short" with scenarios {
-  with_mall(() => {
+  with_mall(two_screens, () => {
     expect run_command("preview mall --date 2026-12-31").stdout.count("has nothing to play") == 2
-    write_file("mall/notices.csv", "{notices}\nN2,exit.png,5,3,west,2027-01-01,,no")
+    notices = two_screens.notices + ["N2,exit.png,5,3,west,2027-01-01,,no"]
+    change_mall(MallFolder { ..two_screens, notices })
     expect run_command("preview mall").stdout
       .contains("Note: optional notice N2 gets 2 of 3 plays.")
   })
 }
 
 test "the day changes at midnight in Tokyo" with scenarios {
-  with_mall(() => {
+  with_mall(two_screens, () => {
     move_clock(11h + 59m)
     expect run_command("preview mall").stdout.contains("2 of 2 bookings for 2027-01-15")
     move_clock(1m)
@@ -123,7 +153,7 @@ fn refusal(message: Str) -> CommandResult {
 }
 
 test "input that can't be used is refused" with scenarios {
-  with_mall(() => {
+  with_mall(two_screens, () => {
     remove_file("mall/clips/exit.png")
     expect run_command("preview mall")
       == refusal("N1, required notice: clips/exit.png is missing or empty")
@@ -160,7 +190,7 @@ const loops_in_february: List<Text> = [
 const prepare_february = "prepare mall out --date 2027-02-01"
 
 test "prepare makes the copies that the preview showed" with scenarios {
-  with_mall(() => {
+  with_mall(two_screens, () => {
     previewed = run_command("preview mall").stdout
     expect run_command("prepare mall out")
       == CommandResult { stdout: "{previewed}Prepared the folders for 2 screens.\n" }
@@ -178,33 +208,34 @@ fn weekdays_cell(item: Item) -> Text {
   names.join(";")
 }
 
-// Replaces the sheets. Each clip holds its item's id, so a copy shows whose it is.
-fn write_mall(mall: Mall) {
-  var screen_rows = "screen,zone,seconds\n", shop_rows = Set<Text>()
-  var notice_rows = "required,id,clip,seconds,plays,zones,from,until,weekdays\n"
-  var booking_rows = "shop,id,clip,seconds,plays,zones,from,until,weekdays\n"
-  for on in mall.screens { screen_rows += "{on.name},{on.zone},{on.limit / 1000}\n" }
+// The folder from which a drawn mall would be read.
+fn folder_of(mall: Mall) -> MallFolder {
+  var shops = Set<Text>(), notices = List<Text>(), bookings = List<Text>()
   for item in mall.items {
-    write_file("mall/clips/{item.clip}", item.id)
     cells = "{item.id},{item.clip},{item.length / 1000},{item.plays},{item.zones.join(";")},"
-      + "{item.first_day},{item.last_day else item.first_day},{weekdays_cell(item)}\n"
+      + "{item.first_day},{item.last_day else item.first_day},{weekdays_cell(item)}"
     match item.kind {
-      :required_notice => notice_rows += "yes,{cells}"
-      :optional_notice => notice_rows += "no,{cells}"
+      :required_notice => notices.push("yes,{cells}")
+      :optional_notice => notices.push("no,{cells}")
       :booking(shop) => {
-        shop_rows.add("{shop.name},{shop.category else ""}\n")
-        booking_rows += "{shop.name},{cells}"
+        shops.add("{shop.name},{shop.category else ""}")
+        bookings.push("{shop.name},{cells}")
       }
     }
   }
 
-  write_file("mall/screens.csv", screen_rows)
-  write_file("mall/shops.csv", "shop,category\n" + shop_rows.keys().join(""))
-  write_file("mall/notices.csv", notice_rows)
-  write_file("mall/bookings.csv", booking_rows)
+  MallFolder {
+    screens: mall.screens.map(on => "{on.name},{on.zone},{on.limit / 1000}"),
+    shops: shops.keys(),
+    notice_headings: "required,id,clip,seconds,plays,zones,from,until,weekdays",
+    notices,
+    booking_headings: "shop,id,clip,seconds,plays,zones,from,until,weekdays",
+    bookings,
+    clips: Set.of(mall.items.map(item => item.clip)).keys(),
+  }
 }
 
-// The files that a preview lists, as `files_in` would show them after `write_mall`.
+// The files that a preview lists, as `files_in` would show them. A drawn clip is named by its id.
 fn listed_files(previewed: Str) -> List<Text> {
   var files = List<Text>(), folder = ""
   for line in previewed.lines() {
@@ -226,7 +257,7 @@ fn played_from(folder: Str, items: [Item]) -> List<Item> {
 }
 
 fn prepare_and_compare(mall: Mall) {
-  write_mall(mall)
+  change_mall(folder_of(mall))
   before = files_in("out/screens")
   previewed = run_command("preview mall")
   result = run_command("prepare mall out")
@@ -252,7 +283,7 @@ fn prepare_and_compare(mall: Mall) {
 test "a drawn mall's folders match the model and the preview" (seed: Int) with scenarios {
   var rng = random.new(seed)
   has_days_off = each(false, true)
-  with_mall(() => {
+  with_mall(two_screens, () => {
     // The second mall's folders replace the first's.
     for _ in 0..2 {
       drawn = random_mall(edit rng)
@@ -266,9 +297,9 @@ test "a drawn mall's folders match the model and the preview" (seed: Int) with s
 }
 
 test "a screen with nothing to play gets an empty folder" with scenarios {
-  with_mall(() => {
+  with_mall(two_screens, () => {
     expect run_command("prepare mall out").exit_code == 0
-    write_file("mall/notices.csv", notices.replace("all", "east"))
+    change_mall(MallFolder { ..two_screens, notices: ["N1,exit.png,5,2,east,2027-01-01,,yes"] })
     expect run_command(prepare_february).exit_code == 0
     expect main_host().edit_disk(disk => disk.is_folder("out/screens/hall"))
     expect files_in("out/screens/hall").is_empty()
@@ -277,7 +308,7 @@ test "a screen with nothing to play gets an empty folder" with scenarios {
 
 test "expired clips, stray files and former screens don't remain" with scenarios {
   can_swap = each(true, false)
-  with_mall(() => {
+  with_mall(two_screens, () => {
     main_host().edit_disk(disk => { disk.supports_swaps = can_swap })
     expect run_command("prepare mall out").exit_code == 0
     write_file("out/screens/gate/stray.mp4", "stray")
@@ -288,7 +319,7 @@ test "expired clips, stray files and former screens don't remain" with scenarios
 }
 
 test "a booking that can't be placed doesn't hold up the others" with scenarios {
-  with_mall(() => {
+  with_mall(two_screens, () => {
     remove_file("mall/clips/menya.mp4")
     expect run_command("prepare mall out").exit_code == 1
     expect files_in("out").size == 6
@@ -296,7 +327,7 @@ test "a booking that can't be placed doesn't hold up the others" with scenarios 
 }
 
 test "a folder in a clip's place counts as a missing clip" with scenarios {
-  with_mall(() => {
+  with_mall(two_screens, () => {
     remove_file("mall/clips/menya.mp4")
     write_file("mall/clips/menya.mp4/part1.mp4", "menya")
     result = run_command("prepare mall out")
@@ -307,7 +338,7 @@ test "a folder in a clip's place counts as a missing clip" with scenarios {
 }
 
 test "a day that's over can't be prepared" with scenarios {
-  with_mall(() => {
+  with_mall(two_screens, () => {
     expect run_command("prepare mall out --date 2027-01-14")
       == refusal("2027-01-14 is over in Tokyo, so its clips may have expired")
     expect files_in("out").is_empty()
@@ -315,7 +346,7 @@ test "a day that's over can't be prepared" with scenarios {
 }
 
 test "a folder with the manager's own files is refused" with scenarios {
-  with_mall(() => {
+  with_mall(two_screens, () => {
     write_file("papers/screens/map.pdf", "map")
     expect run_command("prepare mall papers")
       == refusal("OUT has files that signloop didn't make. Name a new or empty folder")
@@ -327,7 +358,7 @@ test "a folder with the manager's own files is refused" with scenarios {
 // OUT is from an earlier run, so only the mall's position can be the reason.
 test "a mall's folder anywhere below OUT is refused, and left alone" with scenarios {
   place = each("out/mall", "out/screens", "out/screens/gate/mall", "out/.signloop/new")
-  with_mall(() => {
+  with_mall(two_screens, () => {
     expect run_command("prepare mall out").exit_code == 0
     for file in files_in("mall") {
       (path, some(contents)) = file.cut('=') else panic("each file has its contents")
@@ -343,7 +374,7 @@ test "a mall's folder anywhere below OUT is refused, and left alone" with scenar
 test "OUT may be below the mall's folder, or have a name that the mall's begins with"
     with scenarios {
   out = each("mall/cards", "mal")
-  with_mall(() => {
+  with_mall(two_screens, () => {
     expect run_command("prepare mall {out}").exit_code == 0
     expect files_in("{out}/screens") == loops_on_15th
   })
@@ -351,7 +382,7 @@ test "OUT may be below the mall's folder, or have a name that the mall's begins 
 
 test "a run that stops on bad input leaves the old loops" with scenarios {
   broken = each("mall/bookings.csv", "mall/clips/exit.png")
-  with_mall(() => {
+  with_mall(two_screens, () => {
     expect run_command("prepare mall out").exit_code == 0
     write_file(broken, "")
     expect run_command(prepare_february).exit_code == 2
@@ -360,7 +391,7 @@ test "a run that stops on bad input leaves the old loops" with scenarios {
 }
 
 test "a full disk leaves the old loops, and no draft" with scenarios {
-  with_mall(() => {
+  with_mall(two_screens, () => {
     expect run_command("prepare mall out").exit_code == 0
     main_host().edit_disk(disk => { disk.free_bytes = 10 })
     result = run_command(prepare_february)
@@ -371,7 +402,7 @@ test "a full disk leaves the old loops, and no draft" with scenarios {
 
 test "whatever fails, the loops are all old or all new, and another run finishes" with scenarios {
   (is_first_run, can_swap) = each((true, true), (false, true), (false, false))
-  with_mall(() => {
+  with_mall(two_screens, () => {
     main_host().edit_disk(disk => { disk.supports_swaps = can_swap })
     originals = files_in("mall")
     if not is_first_run { expect run_command("prepare mall out").exit_code == 0 }
@@ -392,17 +423,17 @@ test "whatever fails, the loops are all old or all new, and another run finishes
 
 test "two runs at once act as if one ran after the other" with scenarios {
   set_time_limit(120s)
-  with_mall(() => check_concurrent("prepare mall out", prepare_february))
+  with_mall(two_screens, () => check_concurrent("prepare mall out", prepare_february))
 }
 
 test "a run that was held up doesn't bring back a cancelled booking" with scenarios {
-  with_mall(() => {
+  with_mall(two_screens, () => {
     _ = sim.pause_at_file_operation(
       20,
       1m,
       () => run_command("prepare mall out"),
       _ => {
-        write_file("mall/bookings.csv", bookings.lines()[0])
+        change_mall(MallFolder { ..two_screens, bookings: [] })
         expect run_command("prepare mall out").exit_code == 0
       },
     )
@@ -415,12 +446,12 @@ test "wherever a run is held up, it never undoes a later one" with scenarios {
   set_time_limit(120s)
   change = each("the sheet", "the day")
   operation = each(1..=last_operation)
-  with_mall(() => {
+  with_mall(two_screens, () => {
     (_, later) = hold_up_prepare(operation, () => {
       if change == "the day" {
         move_clock(24h * 17)
       } else {
-        write_file("mall/bookings.csv", bookings.lines()[0])
+        change_mall(MallFolder { ..two_screens, bookings: [] })
       }
 
       expect run_command("prepare mall out").exit_code == 0
@@ -446,7 +477,7 @@ fn hold_up_prepare(operation: Int, meanwhile: concurrent fn()) -> (CommandResult
 }
 
 test "a clip that's emptied during a run doesn't reach a screen" with scenarios {
-  with_mall(() => {
+  with_mall(two_screens, () => {
     (result, _) = hold_up_prepare(100, () => write_file("mall/clips/exit.png", ""))
     expect files_in("out/screens").is_empty()
     expect result.exit_code == 3
@@ -458,7 +489,7 @@ test "whenever a clip changes, the loops get one whole version of it or aren't m
   set_time_limit(120s)
   contents = each("", "new exit")
   operation = each(1..=last_operation)
-  with_mall(() => {
+  with_mall(two_screens, () => {
     (result, _) = hold_up_prepare(operation, () => write_file("mall/clips/exit.png", contents))
     left = files_in("out/screens")
     if result.exit_code == 0 {
@@ -472,7 +503,7 @@ test "whenever a clip changes, the loops get one whole version of it or aren't m
 }
 
 test "a clip that's linked into OUT during a run isn't deleted" with scenarios {
-  with_mall(() => {
+  with_mall(two_screens, () => {
     expect run_command("prepare mall out").exit_code == 0
     write_file("out/screens/fair.mp4", "fair")
     before = files_in("out")
@@ -489,28 +520,27 @@ test "a clip that's linked into OUT during a run isn't deleted" with scenarios {
 }
 
 test "a character that can't be seen doesn't stop shops from competing" with scenarios {
-  with_mall(() => {
-    write_file("mall/shops.csv", "shop,category\nMenya,ramen\nTora,ramen\u{200b}\n")
-    write_file("mall/notices.csv", notices.lines()[0])
+  shops: List<Text> = ["Menya,ramen", "Tora,ramen\u{200b}"]
+  with_mall(MallFolder { ..two_screens, shops, notices: [] }, () => {
     expect run_command("preview mall").stdout
       .contains("B2, Tora (ramen): gate would have too few other clips")
   })
 }
 
 test "a screens.csv that has lost its rows doesn't wipe the loops" with scenarios {
-  with_mall(() => {
+  with_mall(two_screens, () => {
     expect run_command("prepare mall out").exit_code == 0
-    write_file("mall/screens.csv", screens.lines()[0])
-    write_file("mall/bookings.csv", bookings.replace("east", "all"))
+    bookings = two_screens.bookings.map(row => row.replace("east", "all"))
+    change_mall(MallFolder { ..two_screens, screens: [], bookings })
     expect run_command("prepare mall out") == refusal("screens.csv: there are no screens")
     expect files_in("out/screens") == loops_on_15th
   })
 }
 
 test "a finished booking whose shop has left doesn't keep its clip on the screens" with scenarios {
-  with_mall(() => {
+  with_mall(two_screens, () => {
     expect run_command("prepare mall out").exit_code == 0
-    write_file("mall/shops.csv", shops.replace("Menya,ramen\n", ""))
+    change_mall(MallFolder { ..two_screens, shops: ["Tora,ramen", "本屋,"] })
 
     // It's the booking's last day, so it isn't over yet.
     expect run_command("prepare mall out")
@@ -525,7 +555,7 @@ test "a finished booking whose shop has left doesn't keep its clip on the screen
 
 fn one_of(edit rng: random.Rng, cells: [Text]) -> Text { cells[rng.below(cells.size)] }
 
-// A row for either of `write_mall`'s sheets that's over by the 15th. Each of its other cells may be
+// A row for either of `folder_of`'s sheets that's over by the 15th. Each of its other cells may be
 // sound, blank or wrong, or may clash with one of the items.
 fn over_row(edit rng: random.Rng, items: [Item]) -> Text {
   [
@@ -542,26 +572,27 @@ fn over_row(edit rng: random.Rng, items: [Item]) -> Text {
   ].join(",")
 }
 
+fn with_over_rows(edit rng: random.Rng, take rows: List<Text>, items: [Item]) -> List<Text> {
+  for _ in 0..1 + rng.below(4) {
+    rows.insert(rng.below(rows.size + 1), over_row(edit rng, items))
+  }
+
+  rows
+}
+
 test "rows that are over never change the loops, the preview or the exit code" (seed: Int)
     with scenarios {
   var rng = random.new(seed)
-  with_mall(() => {
-    drawn = random_mall(edit rng)
-    items = drawn.items.filter(item => item.runs_on(january(15)) or item.runs_on(january(16)))
-    write_mall(Mall { ..drawn, items })
+  drawn = random_mall(edit rng)
+  items = drawn.items.filter(item => item.runs_on(january(15)) or item.runs_on(january(16)))
+  folder = folder_of(Mall { ..drawn, items })
+  notices = with_over_rows(edit rng, folder.notices, items)
+  bookings = with_over_rows(edit rng, folder.bookings, items)
+  with_mall(folder, () => {
     previewed = run_command("preview mall")
     prepared = run_command("prepare mall without")
 
-    for path in ["mall/notices.csv", "mall/bookings.csv"] {
-      text = read_file(path) else panic("write_mall wrote it")
-      var rows: List<Text> = text.lines().map(line => "{line}")
-      for _ in 0..1 + rng.below(4) {
-        rows.insert(1 + rng.below(rows.size), over_row(edit rng, items))
-      }
-
-      write_file(path, rows.join("\n"))
-    }
-
+    change_mall(MallFolder { ..folder, notices, bookings })
     expect run_command("preview mall") == previewed
     expect run_command("prepare mall with") == prepared
     expect files_in("with") == files_in("without")
@@ -581,9 +612,13 @@ test "a mistake is only let off in a row that's over on the day being planned" w
     ("2026-01-01,", false),
   )
 
-  with_mall(() => {
-    write_file("mall/notices.csv", "{notices}\nN2,old.png,5,1,all,{dates},maybe")
-    write_file("mall/bookings.csv", "{bookings}\nB3,Gone,old.mp4,5,1,all,{dates}")
+  folder = MallFolder {
+    ..two_screens,
+    notices: two_screens.notices + ["N2,old.png,5,1,all,{dates},maybe"],
+    bookings: two_screens.bookings + ["B3,Gone,old.mp4,5,1,all,{dates}"],
+  }
+
+  with_mall(folder, () => {
     result = run_command("preview mall --date 2027-01-10")
     if is_over {
       expect result.exit_code == 0 and result.stderr == ""
@@ -598,9 +633,8 @@ test "a mistake is only let off in a row that's over on the day being planned" w
 }
 
 test "a category in hiragana competes with the same one in katakana" with scenarios {
-  with_mall(() => {
-    write_file("mall/shops.csv", "shop,category\nMenya,らーめん\nTora,{each("ラーメン", "ﾗｰﾒﾝ")}\n")
-    write_file("mall/notices.csv", notices.lines()[0])
+  shops: List<Text> = ["Menya,らーめん", "Tora,{each("ラーメン", "ﾗｰﾒﾝ")}"]
+  with_mall(MallFolder { ..two_screens, shops, notices: [] }, () => {
     result = run_command("prepare mall out")
     expect files_in("out/screens") == ["gate/001_menya.mp4=menya"] and result.exit_code == 1
     expect result.stdout.contains(
@@ -610,36 +644,25 @@ test "a category in hiragana competes with the same one in katakana" with scenar
 }
 
 test "coffee and coffee/bakery are refused, and don't play side by side" with scenarios {
-  with_mall(() => {
-    write_file("mall/shops.csv", "shop,category\nMenya,coffee\nTora,coffee/bakery\n")
-    write_file("mall/notices.csv", notices.lines()[0])
+  shops: List<Text> = ["Menya,coffee", "Tora,coffee/bakery"]
+  with_mall(MallFolder { ..two_screens, shops, notices: [] }, () => {
     result = run_command(each("prepare mall out", "preview mall"))
     expect files_in("out/screens") == []
     expect result == refusal(`shops.csv line 3: category "coffee/bakery" overlaps "coffee"`)
   })
 }
 
-// Replaces a sheet's rows, and keeps its headings.
-fn write_rows(sheet: Str, rows: [Text]) {
-  path = "mall/{sheet}.csv"
-  text = read_file(path) else panic("with_mall wrote it")
-  write_file(path, "{text.lines()[0]}\n{rows.join("\n")}")
-}
-
-fn write_clips(clips: [Text]) {
-  for clip in clips { write_file("mall/clips/{clip}", clip) }
-}
-
 test "the outlook shows a booking that a higher row pushes out" with scenarios {
-  with_mall(() => {
-    write_rows("screens", ["gate,east,60", "stairs,west,60"])
-    write_rows("shops", ["Tora,ramen", "Books,"])
-    write_rows("notices", ["N1,n.png,10,1,east;west,2999-01-01,,yes"])
-    write_rows("bookings", [
+  folder = MallFolder {
+    screens: ["gate,east,60", "stairs,west,60"],
+    notices: ["N1,n.png,10,1,east;west,2999-01-01,,yes"],
+    bookings: [
       "B1,Tora,a.mp4,15,3,east,2999-01-20,2999-01-25",
       "B2,Books,b.mp4,30,1,east,2999-01-01,2999-01-31",
-    ])
-    write_clips(["a.mp4", "b.mp4", "n.png"])
+    ],
+  }
+
+  with_mall(folder, () => {
     expect run_command("outlook mall --date 2999-01-10") == CommandResult {
       exit_code: 1,
       stdout: """
@@ -666,17 +689,17 @@ test "the outlook shows a booking that a higher row pushes out" with scenarios {
 }
 
 test "the outlook shows a booking that loses its separator" with scenarios {
-  with_mall(() => {
-    write_rows("screens", ["gate,east,60"])
-    write_rows("shops", ["Tora,ramen", "Take,ramen"])
-    write_rows("notices", [
-      "N1,n.png,10,1,east,2999-01-01,,yes", "N2,o.png,5,1,east,2999-01-01,2999-01-14,no",
-    ])
-    write_rows("bookings", [
+  folder = MallFolder {
+    shops: ["Tora,ramen", "Take,ramen"],
+    notices: ["N1,n.png,10,1,east,2999-01-01,,yes", "N2,o.png,5,1,east,2999-01-01,2999-01-14,no"],
+    bookings: [
       "B1,Tora,a.mp4,12.5,1,east,2999-01-01,2999-01-31",
       "B2,Take,b.mp4,15,1,east,2999-01-01,2999-01-17",
-    ])
-    write_clips(["a.mp4", "b.mp4", "n.png", "o.png"])
+    ],
+    clips: ["a.mp4", "b.mp4", "n.png", "o.png"],
+  }
+
+  with_mall(folder, () => {
     expect run_command("outlook mall --date 2999-01-10 --until 2999-01-20") == CommandResult {
       exit_code: 1,
       stdout: """
@@ -700,17 +723,18 @@ test "the outlook shows a booking that loses its separator" with scenarios {
 }
 
 test "the outlook goes on past a day with no loops" with scenarios {
-  with_mall(() => {
-    write_rows("screens", ["gate,east,60"])
-    write_rows("shops", ["Tora,ramen", "Books,"])
-    write_rows("notices", [
+  folder = MallFolder {
+    notices: [
       "N1,n.png,10,1,east,2999-01-01,,yes", "N2,drill.mp4,30,2,east,2999-01-12,2999-01-12,yes",
-    ])
-    write_rows("bookings", [
+    ],
+    bookings: [
       "B1,Tora,a.mp4,15,1,east,2999-01-01,2999-01-31",
       "B2,Books,b.mp4,10,1,east,2999-01-12,2999-01-12",
-    ])
-    write_clips(["a.mp4", "b.mp4", "drill.mp4", "n.png"])
+    ],
+    clips: ["a.mp4", "b.mp4", "drill.mp4", "n.png"],
+  }
+
+  with_mall(folder, () => {
     expect run_command("outlook mall --date 2999-01-10 --until 2999-01-14") == CommandResult {
       exit_code: 2,
       stdout: """
@@ -733,16 +757,18 @@ test "the outlook goes on past a day with no loops" with scenarios {
 }
 
 test "the outlook shows a booking that gets in late, and its renewal" with scenarios {
-  with_mall(() => {
-    write_rows("screens", ["gate,east,60", "stairs,west,60"])
-    write_rows("shops", ["Tora,ramen", "Books,"])
-    write_rows("notices", [])
-    write_rows("bookings", [
+  folder = MallFolder {
+    screens: ["gate,east,60", "stairs,west,60"],
+    notices: [],
+    bookings: [
       "B1,Tora,a.mp4,20,2,east,2999-01-01,2999-01-11",
       "B2,Books,b.mp4,30,1,east;west,2999-01-01,2999-01-13",
       "B3,Books,b.mp4,30,1,east;west,2999-01-14,2999-01-14",
-    ])
-    write_clips(["a.mp4", "b.mp4"])
+    ],
+    clips: ["a.mp4", "b.mp4"],
+  }
+
+  with_mall(folder, () => {
     expect run_command("outlook mall --date 2999-01-10 --until 2999-01-16") == CommandResult {
       exit_code: 1,
       stdout: """
@@ -773,12 +799,13 @@ test "the outlook shows a booking that gets in late, and its renewal" with scena
 }
 
 test "the outlook reaches the last date of all" with scenarios {
-  with_mall(() => {
-    write_rows("screens", ["gate,east,60"])
-    write_rows("shops", ["Tora,ramen"])
-    write_rows("notices", ["N1,n.png,10,1,east,2999-01-01,,yes"])
-    write_rows("bookings", ["B1,Tora,a.mp4,15,1,east,9999-12-30,9999-12-31"])
-    write_clips(["a.mp4", "n.png"])
+  folder = MallFolder {
+    shops: ["Tora,ramen"],
+    bookings: ["B1,Tora,a.mp4,15,1,east,9999-12-30,9999-12-31"],
+    clips: ["a.mp4", "n.png"],
+  }
+
+  with_mall(folder, () => {
     expect run_command("outlook mall --date 2999-01-10") == CommandResult {
       stdout: """
         2999-01-10 to 9999-12-29: placed 0 of 0 bookings
@@ -797,12 +824,14 @@ test "the outlook reaches the last date of all" with scenarios {
 }
 
 test "the outlook is for one day if every booking is over" with scenarios {
-  with_mall(() => {
-    write_rows("screens", ["gate,east,60"])
-    write_rows("shops", ["Tora,ramen"])
-    write_rows("notices", ["N1,n.png,10,1,east,2999-01-01,2999-01-31,yes"])
-    write_rows("bookings", ["B1,Metro,gone.mp4,15,1,east,2999-01-01,2999-01-09"])
-    write_clips(["n.png"])
+  folder = MallFolder {
+    shops: ["Tora,ramen"],
+    notices: ["N1,n.png,10,1,east,2999-01-01,2999-01-31,yes"],
+    bookings: ["B1,Metro,gone.mp4,15,1,east,2999-01-01,2999-01-09"],
+    clips: ["n.png"],
+  }
+
+  with_mall(folder, () => {
     expect run_command("outlook mall --date 2999-01-10") == CommandResult {
       stdout: """
         2999-01-10 to 2999-01-10: placed 0 of 0 bookings
@@ -816,7 +845,7 @@ test "the outlook is for one day if every booking is over" with scenarios {
 }
 
 test "the outlook can't end before its first day, which is today in Tokyo" with scenarios {
-  with_mall(() => {
+  with_mall(two_screens, () => {
     expect run_command("outlook mall --date 2999-01-10 --until 2999-01-09")
       == refusal("--until 2999-01-09 is before the first day, 2999-01-10")
     move_clock(11h + 59m)
@@ -829,8 +858,7 @@ test "the outlook can't end before its first day, which is today in Tokyo" with 
 }
 
 test "the outlook's first day decides which rows are over" with scenarios {
-  with_mall(() => {
-    write_rows("shops", ["Tora,ramen"])
+  with_mall(MallFolder { ..two_screens, shops: ["Tora,ramen"] }, () => {
     expect run_command("outlook mall")
       == refusal(`bookings.csv line 2: shop "Menya" isn't in shops.csv`)
     expect run_command("outlook mall --date 2027-01-16").exit_code == 0
@@ -838,16 +866,19 @@ test "the outlook's first day decides which rows are over" with scenarios {
 }
 
 test "the outlook plans as if missing clips had arrived, and lists them" with scenarios {
-  with_mall(() => {
-    write_rows("screens", ["gate,east,60"])
-    write_rows("shops", ["Tora,ramen", "Books,", "Metro,coffee"])
-    write_rows("notices", ["N1,n.png,10,1,east,2999-01-15,,yes"])
-    write_rows("bookings", [
+  folder = MallFolder {
+    shops: ["Tora,ramen", "Books,", "Metro,coffee"],
+    notices: ["N1,n.png,10,1,east,2999-01-15,,yes"],
+    bookings: [
       "B1,Tora,a.mp4,15,1,east,2999-01-15,2999-01-31",
       "B2,Books,z.mp4,10,1,east,2999-01-15,2999-01-31",
       "B3,Books,z.mp4,10,1,east,2999-01-01,2999-01-14",
       "B4,Metro,late.mp4,10,1,east,2999-01-21,2999-01-31",
-    ])
+    ],
+    clips: [],
+  }
+
+  with_mall(folder, () => {
     write_file("mall/clips/a.mp4", "")
     expect run_command("outlook mall --date 2999-01-10 --until 2999-01-20") == CommandResult {
       exit_code: 1,
@@ -889,10 +920,9 @@ fn changing_mall(edit rng: random.Rng) -> Mall {
 
 test "the outlook agrees with each day's preview, and writes nothing" (seed: Int) with scenarios {
   var rng = random.new(seed)
-  with_mall(() => {
-    var mall = changing_mall(edit rng)
-    if each(false, true) { mall = with_days_off(edit rng, mall) }
-    write_mall(mall)
+  var mall = changing_mall(edit rng)
+  if each(false, true) { mall = with_days_off(edit rng, mall) }
+  with_mall(folder_of(mall), () => {
     first = 1 + rng.below(19)
     last = first + rng.below(13)
     var previews = List<daily.Preview>()
@@ -917,21 +947,18 @@ test "the outlook agrees with each day's preview, and writes nothing" (seed: Int
   })
 }
 
-// One screen and one required notice, with these bookings, which have the weekdays column.
-fn write_weekly_mall(rows: [Text]) {
-  write_rows("screens", ["gate,east,60"])
-  write_rows("shops", ["Tora,ramen", "Books,"])
-  write_rows("notices", ["N1,n.png,10,1,east,2999-01-01,,yes"])
-  write_file("mall/bookings.csv", "{bookings.lines()[0]},weekdays\n{rows.join("\n")}")
-  write_clips(["a.mp4", "b.mp4", "n.png"])
-}
+const weekly_columns = booking_columns + ",weekdays"
 
 test "a weekend booking only takes its time at weekends" with scenarios {
-  with_mall(() => {
-    write_weekly_mall([
+  folder = MallFolder {
+    booking_headings: weekly_columns,
+    bookings: [
       "B1,Tora,a.mp4,40,1,east,2999-01-01,2999-01-31,sat;sun",
       "B2,Books,b.mp4,30,1,east,2999-01-01,2999-01-31,",
-    ])
+    ],
+  }
+
+  with_mall(folder, () => {
     expect run_command("preview mall --date 2999-01-16") == CommandResult {
       stdout: """
         gate (zone east): 40 s of 60 s
@@ -963,12 +990,16 @@ test "a weekend booking only takes its time at weekends" with scenarios {
 }
 
 test "prepare neither needs nor copies the clip of a booking on its day off" with scenarios {
-  with_mall(() => {
-    write_weekly_mall([
+  folder = MallFolder {
+    booking_headings: weekly_columns,
+    bookings: [
       "B0,Books,b.mp4,30,1,east,2999-01-01,2999-01-05,weekends",
       "B1,Tora,a.mp4,15,1,east,2999-01-01,2999-01-31,Wed\u{ff1b}ＴＵＥ; 木;wed",
       "B2,Books,b.mp4,30,1,east,2999-01-01,2999-01-31,土;日",
-    ])
+    ],
+  }
+
+  with_mall(folder, () => {
     remove_file("mall/clips/b.mp4")
     expect run_command("prepare mall out --date 2999-01-15") == CommandResult {
       stdout: """
@@ -983,13 +1014,17 @@ test "prepare neither needs nor copies the clip of a booking on its day off" wit
         """,
     }
 
-    expect files_in("out/screens/gate") == ["001_n.png=n.png", "002_a.mp4=a.mp4"]
+    expect files_in("out/screens/gate") == ["001_n.png=n", "002_a.mp4=a"]
   })
 }
 
 test "the loops needn't be replaced for a from or an until that's a day off" with scenarios {
-  with_mall(() => {
-    write_weekly_mall(["B1,Tora,a.mp4,15,1,east,2999-01-14,2999-01-24,sat;sun"])
+  folder = MallFolder {
+    booking_headings: weekly_columns,
+    bookings: ["B1,Tora,a.mp4,15,1,east,2999-01-14,2999-01-24,sat;sun"],
+  }
+
+  with_mall(folder, () => {
     expect run_command("preview mall --date 2999-01-10") == CommandResult {
       stdout: """
         gate (zone east): 10 s of 60 s
@@ -1016,22 +1051,17 @@ test "the loops needn't be replaced for a from or an until that's a day off" wit
 }
 
 test "a notice on its day off needs no clip, and gets no note" with scenarios {
-  with_mall(() => {
-    write_weekly_mall([])
-    write_file(
-      "mall/bookings.csv",
-      "{bookings.lines()[0]}\nB1,Tora,a.mp4,15,1,east,2999-01-01,2999-01-31",
-    )
-    write_file(
-      "mall/notices.csv",
-      """
-        id,clip,seconds,plays,zones,weekdays,from,until,required
-        N1,n.png,10,1,east,,2999-01-01,,yes
-        N2,drill.png,45,1,east,sun,2999-01-01,,yes
-        N3,lost.png,5,1,east,fri;sat,2999-01-01,,no
-        """,
-    )
+  folder = MallFolder {
+    notice_headings: "id,clip,seconds,plays,zones,weekdays,from,until,required",
+    notices: [
+      "N1,n.png,10,1,east,,2999-01-01,,yes",
+      "N2,drill.png,45,1,east,sun,2999-01-01,,yes",
+      "N3,lost.png,5,1,east,fri;sat,2999-01-01,,no",
+    ],
+    bookings: ["B1,Tora,a.mp4,15,1,east,2999-01-01,2999-01-31"],
+  }
 
+  with_mall(folder, () => {
     expect run_command("preview mall --date 2999-01-21") == CommandResult {
       stdout: """
         gate (zone east): 25 s of 60 s
@@ -1052,16 +1082,24 @@ test "a mistake in weekdays stops the run" with scenarios {
     ("2999-01-14,2999-01-18,sat;sun", 10, `"sat;sun" leaves no day between from and until`),
   )
 
-  with_mall(() => {
-    write_weekly_mall(["B1,Tora,a.mp4,15,1,east,{cells}"])
+  folder = MallFolder {
+    booking_headings: weekly_columns,
+    bookings: ["B1,Tora,a.mp4,15,1,east,{cells}"],
+  }
+
+  with_mall(folder, () => {
     expect run_command("preview mall --date 2999-01-{day}")
       == refusal("bookings.csv line 2: weekdays {message}")
   })
 }
 
 test "the outlook leaves out a booking whose weekdays miss the range" with scenarios {
-  with_mall(() => {
-    write_weekly_mall(["B1,Tora,late.mp4,15,1,east,2999-01-14,2999-01-24,sat;sun"])
+  folder = MallFolder {
+    booking_headings: weekly_columns,
+    bookings: ["B1,Tora,late.mp4,15,1,east,2999-01-14,2999-01-24,sat;sun"],
+  }
+
+  with_mall(folder, () => {
     expect run_command("outlook mall --date 2999-01-21") == CommandResult {
       stdout: """
         2999-01-21 to 2999-01-24: placed 0 of 0 bookings
@@ -1079,49 +1117,49 @@ test "blank weekdays, all seven and no such column get the same answers" (seed: 
   var rng = random.new(seed)
   (heading, cell) = each(("", ""), (",weekdays", ",月;火;水;木;金;土;日"))
   commands = ["preview mall", "prepare mall out", "outlook mall"]
-  with_mall(() => {
-    write_mall(changing_mall(edit rng))
+  blank = folder_of(changing_mall(edit rng))
+  with_mall(blank, () => {
     answers = commands.map(command => run_command(command))
     files = files_in("out")
-    for path in ["mall/notices.csv", "mall/bookings.csv"] {
-      text = read_file(path) else panic("write_mall wrote it")
-      write_file(path, text.replace(",weekdays", heading).replace(",\n", "{cell}\n"))
-    }
+    change_mall(MallFolder {
+      ..blank,
+      notice_headings: blank.notice_headings.replace(",weekdays", heading),
+      notices: blank.notices.map(row => row.trim_suffix(",") + cell),
+      booking_headings: blank.booking_headings.replace(",weekdays", heading),
+      bookings: blank.bookings.map(row => row.trim_suffix(",") + cell),
+    })
 
     expect commands.map(command => run_command(command)) == answers and files_in("out") == files
   })
 }
 
 test "two stray quotes don't hide a required notice" with scenarios {
-  with_mall(() => {
-    write_weekly_mall(["B1,Tora,a.mp4,15,1,east,2999-01-01,2999-01-31,"])
-    write_clips(["drill.png"])
-    write_file(
-      "mall/notices.csv",
-      """
-        id,clip,seconds,plays,zones,from,until,required,memo
-        N1,n.png,10,1,east,2999-01-01,,yes,"check with the fire office
-        N2,drill.png,5,1,east,2999-01-01,,yes,for the 55"
-        """,
-    )
+  folder = MallFolder {
+    notice_headings: "id,clip,seconds,plays,zones,from,until,required,memo",
+    notices: [
+      `N1,n.png,10,1,east,2999-01-01,,yes,"check with the fire office`,
+      `N2,drill.png,5,1,east,2999-01-01,,yes,for the 55"`,
+    ],
+    bookings: ["B1,Tora,a.mp4,15,1,east,2999-01-01,2999-01-31"],
+    clips: ["a.mp4", "drill.png", "n.png"],
+  }
 
+  with_mall(folder, () => {
     expect run_command("preview mall --date 2999-01-14")
       == refusal("notices.csv line 2: a quote closes on a later line, and may hide a row")
   })
 }
 
 test "ditto marks don't hide a booking in a row that's over" with scenarios {
-  with_mall(() => {
-    write_weekly_mall([])
-    write_file(
-      "mall/bookings.csv",
-      """
-        id,shop,clip,seconds,plays,zones,from,until,memo
-        B1,Tora,a.mp4,15,1,east,2999-01-01,2999-01-05,"
-        B2,Books,b.mp4,30,1,east,2999-01-01,2999-01-31,"
-        """,
-    )
+  folder = MallFolder {
+    booking_headings: "id,shop,clip,seconds,plays,zones,from,until,memo",
+    bookings: [
+      `B1,Tora,a.mp4,15,1,east,2999-01-01,2999-01-05,"`,
+      `B2,Books,b.mp4,30,1,east,2999-01-01,2999-01-31,"`,
+    ],
+  }
 
+  with_mall(folder, () => {
     expect run_command("prepare mall out --date 2999-01-14")
       == refusal("bookings.csv line 2: a quote closes on a later line, and may hide a row")
     expect files_in("out").is_empty()
@@ -1129,44 +1167,42 @@ test "ditto marks don't hide a booking in a row that's over" with scenarios {
 }
 
 test "days under the heading 曜日 aren't taken for every day" with scenarios {
-  with_mall(() => {
-    write_weekly_mall([])
-    write_file(
-      "mall/bookings.csv",
-      "{bookings.lines()[0]},曜日\nB1,Tora,a.mp4,15,1,east,2999-01-01,2999-01-31,sat;sun\n",
-    )
+  folder = MallFolder {
+    booking_headings: "{booking_columns},曜日",
+    bookings: ["B1,Tora,a.mp4,15,1,east,2999-01-01,2999-01-31,sat;sun"],
+  }
 
+  with_mall(folder, () => {
     expect run_command("preview mall --date 2999-01-14")
       == refusal(`bookings.csv: the heading "曜日" looks like weekdays, which is missing`)
   })
 }
 
 test "days under the heading Week_Day aren't taken for every day" with scenarios {
-  with_mall(() => {
-    write_weekly_mall(["B1,Tora,a.mp4,15,1,east,2999-01-01,2999-01-31,"])
-    write_file(
-      "mall/notices.csv",
-      "{notices.lines()[0]},Week_Day\nN1,n.png,10,1,east,2999-01-01,,yes,sun\n",
-    )
+  folder = MallFolder {
+    notice_headings: "{notice_columns},Week_Day",
+    notices: ["N1,n.png,10,1,east,2999-01-01,,yes,sun"],
+    booking_headings: weekly_columns,
+    bookings: ["B1,Tora,a.mp4,15,1,east,2999-01-01,2999-01-31,"],
+  }
 
+  with_mall(folder, () => {
     expect run_command("outlook mall --date 2999-01-14")
       == refusal(`notices.csv: the heading "Week_Day" looks like weekdays, which is missing`)
   })
 }
 
 test "a heading like weekdays beside the real one is ignored, as are long memos" with scenarios {
-  with_mall(() => {
-    write_weekly_mall([])
-    write_file(
-      "mall/bookings.csv",
-      """
-        id,shop,clip,seconds,plays,zones,from,until,weekdays,開始曜日,memo
-        B1,Tora,a.mp4,15,1,east,2999-01-01,2999-01-31,mon,火,"paid: 1,2,3,4,5,
-        6,7,8,9,10"
-        B2,Books,b.mp4,30,1,east,2999-01-01,2999-01-31,sat;sun,火,"1,2,3,4,5,6,7,8,9,10,11"
-        """,
-    )
+  folder = MallFolder {
+    booking_headings: "id,shop,clip,seconds,plays,zones,from,until,weekdays,開始曜日,memo",
+    bookings: [
+      `B1,Tora,a.mp4,15,1,east,2999-01-01,2999-01-31,mon,火,"paid: 1,2,3,4,5,`,
+      `6,7,8,9,10"`,
+      `B2,Books,b.mp4,30,1,east,2999-01-01,2999-01-31,sat;sun,火,"1,2,3,4,5,6,7,8,9,10,11"`,
+    ],
+  }
 
+  with_mall(folder, () => {
     expect run_command("preview mall --date 2999-01-14") == CommandResult {
       stdout: """
         gate (zone east): 25 s of 60 s
@@ -1192,11 +1228,15 @@ test "the outlook shows a booking that's pushed out during its days off" with sc
       Not placed: B1, Tora (ramen): needs 1 x 15 s, but gate has 10 s unbooked
     """
 
-  with_mall(() => {
-    write_weekly_mall([
+  folder = MallFolder {
+    booking_headings: weekly_columns,
+    bookings: [
       "B0,Books,b.mp4,40,1,east,2999-01-16,2999-01-20,",
       "B1,Tora,a.mp4,15,1,east,2999-01-01,2999-01-20,sat;sun",
-    ])
+    ],
+  }
+
+  with_mall(folder, () => {
     expect run_command("outlook mall --date 2999-01-12") == CommandResult {
       exit_code: 1,
       stdout: """
