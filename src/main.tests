@@ -426,44 +426,11 @@ test "two runs at once act as if one ran after the other" with scenarios {
   with_mall(two_screens, () => check_concurrent("prepare mall out", prepare_february))
 }
 
-test "a run that was held up doesn't bring back a cancelled booking" with scenarios {
-  with_mall(two_screens, () => {
-    _ = sim.pause_at_file_operation(
-      20,
-      1m,
-      () => run_command("prepare mall out"),
-      _ => {
-        change_mall(MallFolder { ..two_screens, bookings: [] })
-        expect run_command("prepare mall out").exit_code == 0
-      },
-    )
-
-    expect files_in("out/screens") == loops_in_february
-  })
-}
-
-test "wherever a run is held up, it never undoes a later one" with scenarios {
-  set_time_limit(120s)
-  change = each("the sheet", "the day")
-  operation = each(1..=last_operation)
-  with_mall(two_screens, () => {
-    (_, later) = hold_up_prepare(operation, () => {
-      if change == "the day" {
-        move_clock(24h * 17)
-      } else {
-        change_mall(MallFolder { ..two_screens, bookings: [] })
-      }
-
-      expect run_command("prepare mall out").exit_code == 0
-    })
-
-    if operation == last_operation { expect not later }
-    expect files_in("out/screens") == if later { loops_in_february } else { loops_on_15th }
-  })
-}
-
-// More file operations than a run of `prepare` makes.
-const last_operation = 300
+// Points in a run of `prepare` on `two_screens`, counted in file operations. The tests that use
+// them check that they still are what their names say.
+const before_its_turn = 20  // A run that began by reading the sheets would have read them by now.
+const while_copying = 100   // The first clip has been copied, and the last one hasn't.
+const after_the_end = 300
 
 // Holds `prepare` up before one of its file operations, and returns whether it got that far.
 fn hold_up_prepare(operation: Int, meanwhile: concurrent fn()) -> (CommandResult, Bool) {
@@ -476,9 +443,47 @@ fn hold_up_prepare(operation: Int, meanwhile: concurrent fn()) -> (CommandResult
   (result, held is not none)
 }
 
+fn is_copying() -> Bool { 0 < files_in("out/.signloop/new").size < loops_on_15th.size }
+
+test "a run that was held up doesn't bring back a cancelled booking" with scenarios {
+  with_mall(two_screens, () => {
+    _ = hold_up_prepare(before_its_turn, () => {
+      expect not main_host().edit_disk(disk => disk.is_folder("out"))
+      change_mall(MallFolder { ..two_screens, bookings: [] })
+      expect run_command("prepare mall out").exit_code == 0
+    })
+
+    expect files_in("out/screens") == loops_in_february
+  })
+}
+
+test "wherever a run is held up, it never undoes a later one" with scenarios {
+  set_time_limit(120s)
+  change = each("the sheet", "the day")
+  operation = each(1..=after_the_end)
+  with_mall(two_screens, () => {
+    (_, later) = hold_up_prepare(operation, () => {
+      if change == "the day" {
+        move_clock(24h * 17)
+      } else {
+        change_mall(MallFolder { ..two_screens, bookings: [] })
+      }
+
+      expect run_command("prepare mall out").exit_code == 0
+    })
+
+    if operation == after_the_end { expect not later }
+    expect files_in("out/screens") == if later { loops_in_february } else { loops_on_15th }
+  })
+}
+
 test "a clip that's emptied during a run doesn't reach a screen" with scenarios {
   with_mall(two_screens, () => {
-    (result, _) = hold_up_prepare(100, () => write_file("mall/clips/exit.png", ""))
+    (result, _) = hold_up_prepare(while_copying, () => {
+      expect is_copying()
+      write_file("mall/clips/exit.png", "")
+    })
+
     expect files_in("out/screens").is_empty()
     expect result.exit_code == 3
   })
@@ -488,7 +493,7 @@ test "whenever a clip changes, the loops get one whole version of it or aren't m
     with scenarios {
   set_time_limit(120s)
   contents = each("", "new exit")
-  operation = each(1..=last_operation)
+  operation = each(1..=after_the_end)
   with_mall(two_screens, () => {
     (result, _) = hold_up_prepare(operation, () => write_file("mall/clips/exit.png", contents))
     left = files_in("out/screens")
@@ -507,8 +512,8 @@ test "a clip that's linked into OUT during a run isn't deleted" with scenarios {
     expect run_command("prepare mall out").exit_code == 0
     write_file("out/screens/fair.mp4", "fair")
     before = files_in("out")
-    (result, _) = hold_up_prepare(100, () => {
-      expect not files_in("out/.signloop/new").is_empty()
+    (result, _) = hold_up_prepare(while_copying, () => {
+      expect is_copying()
       main_host().run_function(
         () => file_details.make_symlink("../../out/screens/fair.mp4", "mall/clips/fair.mp4")
       )
