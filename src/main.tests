@@ -6,7 +6,6 @@ import server/scenarios {
   CommandResult, check_concurrent, main_host, move_clock, read_file, remove_file, run_command,
   write_file,
 }
-import ./daily
 import ./mall { Item, Mall }
 import ./model
 import ./samples { during, has_rivals_together, ids, january, random_mall, required, with_days_off }
@@ -17,7 +16,7 @@ const booking_columns = "id,shop,clip,seconds,plays,zones,from,until"
 
 // The rows of a mall's sheets, and the names of its clips. The defaults make a mall with one screen
 // and no bookings, whose notice starts in 2999.
-data MallFolder {
+pub data MallFolder {
   screens: List<Text> = ["gate,east,60"],
   shops: List<Text> = ["Tora,ramen", "Books,"],
   notice_headings: Text = notice_columns,
@@ -28,7 +27,7 @@ data MallFolder {
 }
 
 // A mall whose rows are all due today.
-const two_screens = MallFolder {
+pub const two_screens = MallFolder {
   screens: ["gate,east,60", "hall,west,30"],
   shops: ["Menya,ramen", "Tora,ramen", "本屋,"],
   notices: ["N1,exit.png,5,2,all,2027-01-01,,yes"],
@@ -57,7 +56,7 @@ fn sheet(headings: Str, rows: [Text]) -> Text {
 }
 
 // Runs the scene on a machine that has the folder as mall/. It's noon in Tokyo on 15 January 2027.
-fn with_mall(folder: MallFolder, scene: fn()) {
+pub fn with_mall(folder: MallFolder, scene: fn()) {
   files = folder.files()
   scenarios.run(
     main,
@@ -73,82 +72,13 @@ fn with_mall(folder: MallFolder, scene: fn()) {
 }
 
 // Writes just the files that differ, since `prepare` notices a clip that's saved during its run.
-fn change_mall(folder: MallFolder) {
+pub fn change_mall(folder: MallFolder) {
   for (path, contents) in folder.files() {
     if read_file(path) != contents { write_file(path, contents) }
   }
 }
 
-test "the preview shows each loop, and when to replace them" with scenarios {
-  with_mall(two_screens, () => {
-    expect run_command("preview mall") == CommandResult {
-      stdout: """
-        gate (zone east): 32.5 s of 60 s
-          001_exit.png     5 s  N1  required notice
-          002_menya.mp4   15 s  B1  Menya (ramen)
-          003_exit.png     5 s  N1  required notice
-          004_tora.mp4   7.5 s  B2  Tora (ramen)
-
-        hall (zone west): 17.5 s of 30 s
-          001_exit.png    5 s  N1  required notice
-          002_exit.png    5 s  N1  required notice
-          003_tora.mp4  7.5 s  B2  Tora (ramen)
-          Note: exit.png plays back to back.
-
-        Placed 2 of 2 bookings for 2027-01-15.
-        Replace these loops before opening on 2027-01-16, when the clips that are due change.
-
-        """,
-    }
-  })
-}
-
-test "the preview says why each booking wasn't placed" with scenarios {
-  folder = MallFolder {
-    ..two_screens,
-    shops: two_screens.shops + ["Ryu,ramen"],
-    bookings: two_screens.bookings + [
-      "B3,本屋,empty.mp4,5,1,all,2027-01-01,2027-01-31",
-      "B4,Menya,menya.mp4,15,1,all,2027-01-01,2027-01-31",
-      "B5,Ryu,tora.mp4,7.5,1,all,2027-01-01,2027-01-31",
-    ],
-  }
-
-  with_mall(folder, () => {
-    write_file("mall/clips/empty.mp4", "")
-    result = run_command("preview mall")
-    expect result.exit_code == 1
-    expect result.stdout.contains("""
-      Not placed:
-        B3, 本屋: clips/empty.mp4 is missing or empty
-        B4, Menya (ramen): needs 1 x 15 s, but hall has 12.5 s unbooked
-        B5, Ryu (ramen): gate would have too few other clips to keep the ramen shops apart
-
-      Placed 2 of 5 bookings
-      """)
-  })
-}
-
-test "the preview notes an empty screen, and an optional notice that's cut short" with scenarios {
-  with_mall(two_screens, () => {
-    expect run_command("preview mall --date 2026-12-31").stdout.count("has nothing to play") == 2
-    notices = two_screens.notices + ["N2,exit.png,5,3,west,2027-01-01,,no"]
-    change_mall(MallFolder { ..two_screens, notices })
-    expect run_command("preview mall").stdout
-      .contains("Note: optional notice N2 gets 2 of 3 plays.")
-  })
-}
-
-test "the day changes at midnight in Tokyo" with scenarios {
-  with_mall(two_screens, () => {
-    move_clock(11h + 59m)
-    expect run_command("preview mall").stdout.contains("2 of 2 bookings for 2027-01-15")
-    move_clock(1m)
-    expect run_command("preview mall").stdout.contains("1 of 1 booking for 2027-01-16")
-  })
-}
-
-fn refusal(message: Str) -> CommandResult {
+pub fn refusal(message: Str) -> CommandResult {
   CommandResult { exit_code: 2, stderr: "signloop: {message}\n" }
 }
 
@@ -209,7 +139,7 @@ fn weekdays_cell(item: Item) -> Text {
 }
 
 // The folder from which a drawn mall would be read.
-fn folder_of(mall: Mall) -> MallFolder {
+pub fn folder_of(mall: Mall) -> MallFolder {
   var shops = Set<Text>(), notices = List<Text>(), bookings = List<Text>()
   for item in mall.items {
     cells = "{item.id},{item.clip},{item.length / 1000},{item.plays},{item.zones.join(";")},"
@@ -657,261 +587,8 @@ test "coffee and coffee/bakery are refused, and don't play side by side" with sc
   })
 }
 
-test "the outlook shows a booking that a higher row pushes out" with scenarios {
-  folder = MallFolder {
-    screens: ["gate,east,60", "stairs,west,60"],
-    notices: ["N1,n.png,10,1,east;west,2999-01-01,,yes"],
-    bookings: [
-      "B1,Tora,a.mp4,15,3,east,2999-01-20,2999-01-25",
-      "B2,Books,b.mp4,30,1,east,2999-01-01,2999-01-31",
-    ],
-  }
-
-  with_mall(folder, () => {
-    expect run_command("outlook mall --date 2999-01-10") == CommandResult {
-      exit_code: 1,
-      stdout: """
-        2999-01-10 to 2999-01-19: placed 1 of 1 booking
-          gate: 20 s unbooked, new loop
-          stairs: 50 s unbooked, new loop
-        2999-01-20 to 2999-01-25: placed 1 of 2 bookings
-          gate: 5 s unbooked, new loop
-          stairs: 50 s unbooked, same loop
-          Not placed: B2, Books: needs 1 x 30 s, but gate has 5 s unbooked
-        2999-01-26 to 2999-01-31: placed 1 of 1 booking
-          gate: 20 s unbooked, new loop
-          stairs: 50 s unbooked, same loop
-
-        Bookings:
-          B1, Tora (ramen): 6 of 6 days
-          B2, Books: 16 of 22 days, dropped on 2999-01-20
-
-        Placed 1 of 2 bookings in full from 2999-01-10 to 2999-01-31.
-
-        """,
-    }
-  })
-}
-
-test "the outlook shows a booking that loses its separator" with scenarios {
-  folder = MallFolder {
-    shops: ["Tora,ramen", "Take,ramen"],
-    notices: ["N1,n.png,10,1,east,2999-01-01,,yes", "N2,o.png,5,1,east,2999-01-01,2999-01-14,no"],
-    bookings: [
-      "B1,Tora,a.mp4,12.5,1,east,2999-01-01,2999-01-31",
-      "B2,Take,b.mp4,15,1,east,2999-01-01,2999-01-17",
-    ],
-    clips: ["a.mp4", "b.mp4", "n.png", "o.png"],
-  }
-
-  with_mall(folder, () => {
-    expect run_command("outlook mall --date 2999-01-10 --until 2999-01-20") == CommandResult {
-      exit_code: 1,
-      stdout: """
-        2999-01-10 to 2999-01-14: placed 2 of 2 bookings
-          gate: 22.5 s unbooked, new loop
-        2999-01-15 to 2999-01-17: placed 1 of 2 bookings
-          gate: 37.5 s unbooked, new loop
-          Not placed: B2, Take (ramen): gate would have too few other clips to keep the ramen shops apart
-        2999-01-18 to 2999-01-20: placed 1 of 1 booking
-          gate: 37.5 s unbooked, same loop
-
-        Bookings:
-          B1, Tora (ramen): 11 of 11 days
-          B2, Take (ramen): 5 of 8 days, dropped on 2999-01-15
-
-        Placed 1 of 2 bookings in full from 2999-01-10 to 2999-01-20.
-
-        """,
-    }
-  })
-}
-
-test "the outlook goes on past a day with no loops" with scenarios {
-  folder = MallFolder {
-    notices: [
-      "N1,n.png,10,1,east,2999-01-01,,yes", "N2,drill.mp4,30,2,east,2999-01-12,2999-01-12,yes",
-    ],
-    bookings: [
-      "B1,Tora,a.mp4,15,1,east,2999-01-01,2999-01-31",
-      "B2,Books,b.mp4,10,1,east,2999-01-12,2999-01-12",
-    ],
-    clips: ["a.mp4", "b.mp4", "drill.mp4", "n.png"],
-  }
-
-  with_mall(folder, () => {
-    expect run_command("outlook mall --date 2999-01-10 --until 2999-01-14") == CommandResult {
-      exit_code: 2,
-      stdout: """
-        2999-01-10 to 2999-01-11: placed 1 of 1 booking
-          gate: 35 s unbooked, new loop
-        2999-01-12 to 2999-01-12: no loops
-          N2, required notice: needs 2 x 30 s, but gate has 50 s unbooked
-        2999-01-13 to 2999-01-14: placed 1 of 1 booking
-          gate: 35 s unbooked, new loop
-
-        Bookings:
-          B1, Tora (ramen): 4 of 5 days, dropped on 2999-01-12
-          B2, Books: 0 of 1 day
-
-        Placed 0 of 2 bookings in full from 2999-01-10 to 2999-01-14.
-
-        """,
-    }
-  })
-}
-
-test "the outlook shows a booking that gets in late, and its renewal" with scenarios {
-  folder = MallFolder {
-    screens: ["gate,east,60", "stairs,west,60"],
-    notices: [],
-    bookings: [
-      "B1,Tora,a.mp4,20,2,east,2999-01-01,2999-01-11",
-      "B2,Books,b.mp4,30,1,east;west,2999-01-01,2999-01-13",
-      "B3,Books,b.mp4,30,1,east;west,2999-01-14,2999-01-14",
-    ],
-    clips: ["a.mp4", "b.mp4"],
-  }
-
-  with_mall(folder, () => {
-    expect run_command("outlook mall --date 2999-01-10 --until 2999-01-16") == CommandResult {
-      exit_code: 1,
-      stdout: """
-        2999-01-10 to 2999-01-11: placed 1 of 2 bookings
-          gate: 20 s unbooked, new loop
-          stairs: 60 s unbooked, new loop
-          Not placed: B2, Books: needs 1 x 30 s, but gate has 20 s unbooked
-        2999-01-12 to 2999-01-13: placed 1 of 1 booking
-          gate: 30 s unbooked, new loop
-          stairs: 30 s unbooked, new loop
-        2999-01-14 to 2999-01-14: placed 1 of 1 booking
-          gate: 30 s unbooked, new loop
-          stairs: 30 s unbooked, new loop
-        2999-01-15 to 2999-01-16: placed 0 of 0 bookings
-          gate: 60 s unbooked, new loop
-          stairs: 60 s unbooked, new loop
-
-        Bookings:
-          B1, Tora (ramen): 2 of 2 days
-          B2, Books: 2 of 4 days
-          B3, Books: 1 of 1 day
-
-        Placed 2 of 3 bookings in full from 2999-01-10 to 2999-01-16.
-
-        """,
-    }
-  })
-}
-
-test "the outlook reaches the last date of all" with scenarios {
-  folder = MallFolder {
-    shops: ["Tora,ramen"],
-    bookings: ["B1,Tora,a.mp4,15,1,east,9999-12-30,9999-12-31"],
-    clips: ["a.mp4", "n.png"],
-  }
-
-  with_mall(folder, () => {
-    expect run_command("outlook mall --date 2999-01-10") == CommandResult {
-      stdout: """
-        2999-01-10 to 9999-12-29: placed 0 of 0 bookings
-          gate: 50 s unbooked, new loop
-        9999-12-30 to 9999-12-31: placed 1 of 1 booking
-          gate: 35 s unbooked, new loop
-
-        Bookings:
-          B1, Tora (ramen): 2 of 2 days
-
-        Placed 1 of 1 booking in full from 2999-01-10 to 9999-12-31.
-
-        """,
-    }
-  })
-}
-
-test "the outlook is for one day if every booking is over" with scenarios {
-  folder = MallFolder {
-    shops: ["Tora,ramen"],
-    notices: ["N1,n.png,10,1,east,2999-01-01,2999-01-31,yes"],
-    bookings: ["B1,Metro,gone.mp4,15,1,east,2999-01-01,2999-01-09"],
-    clips: ["n.png"],
-  }
-
-  with_mall(folder, () => {
-    expect run_command("outlook mall --date 2999-01-10") == CommandResult {
-      stdout: """
-        2999-01-10 to 2999-01-10: placed 0 of 0 bookings
-          gate: 50 s unbooked, new loop
-
-        Placed 0 of 0 bookings in full from 2999-01-10 to 2999-01-10.
-
-        """,
-    }
-  })
-}
-
-test "the outlook can't end before its first day, which is today in Tokyo" with scenarios {
-  with_mall(two_screens, () => {
-    expect run_command("outlook mall --date 2999-01-10 --until 2999-01-09")
-      == refusal("--until 2999-01-09 is before the first day, 2999-01-10")
-    move_clock(11h + 59m)
-    expect run_command("outlook mall --until 2027-01-15").stdout
-      .ends_with("Placed 2 of 2 bookings in full from 2027-01-15 to 2027-01-15.\n")
-    move_clock(1m)
-    expect run_command("outlook mall --until 2027-01-15")
-      == refusal("--until 2027-01-15 is before the first day, 2027-01-16")
-  })
-}
-
-test "the outlook's first day decides which rows are over" with scenarios {
-  with_mall(MallFolder { ..two_screens, shops: ["Tora,ramen"] }, () => {
-    expect run_command("outlook mall")
-      == refusal(`bookings.csv line 2: shop "Menya" isn't in shops.csv`)
-    expect run_command("outlook mall --date 2027-01-16").exit_code == 0
-  })
-}
-
-test "the outlook plans as if missing clips had arrived, and lists them" with scenarios {
-  folder = MallFolder {
-    shops: ["Tora,ramen", "Books,", "Metro,coffee"],
-    notices: ["N1,n.png,10,1,east,2999-01-15,,yes"],
-    bookings: [
-      "B1,Tora,a.mp4,15,1,east,2999-01-15,2999-01-31",
-      "B2,Books,z.mp4,10,1,east,2999-01-15,2999-01-31",
-      "B3,Books,z.mp4,10,1,east,2999-01-01,2999-01-14",
-      "B4,Metro,late.mp4,10,1,east,2999-01-21,2999-01-31",
-    ],
-    clips: [],
-  }
-
-  with_mall(folder, () => {
-    write_file("mall/clips/a.mp4", "")
-    expect run_command("outlook mall --date 2999-01-10 --until 2999-01-20") == CommandResult {
-      exit_code: 1,
-      stdout: """
-        2999-01-10 to 2999-01-14: placed 1 of 1 booking
-          gate: 50 s unbooked, new loop
-        2999-01-15 to 2999-01-20: placed 2 of 2 bookings
-          gate: 25 s unbooked, new loop
-
-        Bookings:
-          B1, Tora (ramen): 6 of 6 days
-          B2, Books: 6 of 6 days
-          B3, Books: 5 of 5 days
-
-        Missing clips:
-          clips/z.mp4, needed on 2999-01-10
-          clips/n.png, needed on 2999-01-15
-          clips/a.mp4, needed on 2999-01-15
-
-        Placed 3 of 3 bookings in full from 2999-01-10 to 2999-01-20.
-
-        """,
-    }
-  })
-}
-
 // Its rows often share a clip, and a long drill may leave it with no loops for a few days.
-fn changing_mall(edit rng: random.Rng) -> Mall {
+pub fn changing_mall(edit rng: random.Rng) -> Mall {
   drawn = random_mall(edit rng)
   var items = drawn.items.filter(item => item.runs_on(item.first_day))
   start = 8 + rng.below(12)
@@ -921,35 +598,6 @@ fn changing_mall(edit rng: random.Rng) -> Mall {
 
   for edit item in items { item.clip = "{item.length}-{rng.below(3)}.mp4" }
   Mall { ..drawn, items }
-}
-
-test "the outlook agrees with each day's preview, and writes nothing" (seed: Int) with scenarios {
-  var rng = random.new(seed)
-  var mall = changing_mall(edit rng)
-  if each(false, true) { mall = with_days_off(edit rng, mall) }
-  with_mall(folder_of(mall), () => {
-    first = 1 + rng.below(19)
-    last = first + rng.below(13)
-    var previews = List<daily.Preview>()
-    for day in first..=last {
-      previews.push(daily.Preview { day, said: run_command("preview mall --date {january(day)}") })
-    }
-
-    command = "outlook mall --date {january(first)} --until {january(last)}"
-    before = main_host().edit_disk(disk => copy disk.files)
-    expect run_command(command) == daily.outlook(mall, previews, [])
-    expect main_host().edit_disk(disk => disk.files == before)
-
-    var absent = List<Text>()
-    for clip in Set.of(mall.items.map(item => item.clip)) {
-      if rng.chance(0.5) { continue }
-      absent.push(clip)
-      remove_file("mall/clips/{clip}")
-      if rng.chance(0.5) { write_file("mall/clips/{clip}", "") }
-    }
-
-    expect run_command(command) == daily.outlook(mall, previews, absent)
-  })
 }
 
 const weekly_columns = booking_columns + ",weekdays"
