@@ -1,14 +1,10 @@
 // These tests run the real main on a simulated machine.
-import file_details
 import random
-import sim
 import server/scenarios {
-  CommandResult, check_concurrent, main_host, move_clock, read_file, remove_file, run_command,
-  write_file,
+  CommandResult, main_host, move_clock, read_file, remove_file, run_command, write_file,
 }
 import ./mall { Item, Mall }
-import ./model
-import ./samples { during, has_rivals_together, ids, january, random_mall, required, with_days_off }
+import ./samples { during, january, random_mall, required }
 import ./weekdays { every_day }
 
 const notice_columns = "id,clip,seconds,plays,zones,from,until,required"
@@ -95,12 +91,12 @@ test "input that can't be used is refused" with scenarios {
 }
 
 // Every file below a folder, as "path=contents".
-fn files_in(folder: Str) -> List<Text> {
+pub fn files_in(folder: Str) -> List<Text> {
   paths = main_host().edit_disk(disk => disk.files.keys()).sorted()
   paths.filter_map(path => "{try path.strip_prefix("{folder}/")}={try read_file(path)}")
 }
 
-const loops_on_15th: List<Text> = [
+pub const loops_on_15th: List<Text> = [
   "gate/001_exit.png=exit",
   "gate/002_menya.mp4=menya",
   "gate/003_exit.png=exit",
@@ -110,23 +106,14 @@ const loops_on_15th: List<Text> = [
   "hall/003_tora.mp4=tora",
 ]
 
-const loops_in_february: List<Text> = [
+pub const loops_in_february: List<Text> = [
   "gate/001_exit.png=exit",
   "gate/002_exit.png=exit",
   "hall/001_exit.png=exit",
   "hall/002_exit.png=exit",
 ]
 
-const prepare_february = "prepare mall out --date 2027-02-01"
-
-test "prepare makes the copies that the preview showed" with scenarios {
-  with_mall(two_screens, () => {
-    previewed = run_command("preview mall").stdout
-    expect run_command("prepare mall out")
-      == CommandResult { stdout: "{previewed}Prepared the folders for 2 screens.\n" }
-    expect files_in("out/screens") == loops_on_15th
-  })
-}
+pub const prepare_february = "prepare mall out --date 2027-02-01"
 
 fn weekdays_cell(item: Item) -> Text {
   if item.weekdays == every_day { return "" }
@@ -165,310 +152,11 @@ pub fn folder_of(mall: Mall) -> MallFolder {
   }
 }
 
-// The files that a preview lists, as `files_in` would show them. A drawn clip is named by its id.
-fn listed_files(previewed: Str) -> List<Text> {
-  var files = List<Text>(), folder = ""
-  for line in previewed.lines() {
-    match line.words().list() {
-      [name, "(zone", ..] => folder = name
-      [file, _, "s", id, ..] => files.push("{folder}/{file}={id}")
-      else => {}
-    }
-  }
-
-  files
-}
-
-// What a player would show, going by the order of the names and the contents of the files.
-fn played_from(folder: Str, items: [Item]) -> List<Item> {
-  files_in(folder).map(file => {
-    copy items.first_where(item => file.ends_with("={item.id}")) else panic("{file} is no clip")
-  })
-}
-
-fn prepare_and_compare(mall: Mall) {
-  change_mall(folder_of(mall))
-  before = files_in("out/screens")
-  previewed = run_command("preview mall")
-  result = run_command("prepare mall out")
-  expect result.exit_code == previewed.exit_code and result.stdout.starts_with(previewed.stdout)
-
-  live = mall.items.filter(item => model.is_live(item))
-  if not model.can_show(mall.screens, live.filter(item => item.kind is :required_notice), []) {
-    expect result.exit_code == 2 and files_in("out/screens") == before
-    return
-  }
-
-  loops = mall.screens.map(on => played_from("out/screens/{on.name}", mall.items))
-  expect loops.map(plays => ids(plays.sorted_by(play => play.id)))
-    == model.contents(mall.screens, live)
-  expect loops.all(plays => not has_rivals_together(plays))
-  expect files_in("out/screens") == listed_files(previewed.stdout).sorted()
-
-  is_any_refused =
-    live.any(item => item.kind is :booking(_) and not loops.any(plays => plays.has(item)))
-  expect result.exit_code == if is_any_refused { 1 } else { 0 }
-}
-
-test "a drawn mall's folders match the model and the preview" (seed: Int) with scenarios {
-  var rng = random.new(seed)
-  has_days_off = each(false, true)
-  with_mall(two_screens, () => {
-    // The second mall's folders replace the first's.
-    for _ in 0..2 {
-      drawn = random_mall(edit rng)
-
-      // A row that ends before it starts would stop the run, as input.tests shows.
-      items = drawn.items.filter(item => item.runs_on(item.first_day))
-      mall = Mall { ..drawn, items }
-      prepare_and_compare(if has_days_off { with_days_off(edit rng, mall) } else { mall })
-    }
-  })
-}
-
-test "a screen with nothing to play gets an empty folder" with scenarios {
-  with_mall(two_screens, () => {
-    expect run_command("prepare mall out").exit_code == 0
-    change_mall(MallFolder { ..two_screens, notices: ["N1,exit.png,5,2,east,2027-01-01,,yes"] })
-    expect run_command(prepare_february).exit_code == 0
-    expect main_host().edit_disk(disk => disk.is_folder("out/screens/hall"))
-    expect files_in("out/screens/hall").is_empty()
-  })
-}
-
-test "expired clips, stray files and former screens don't remain" with scenarios {
-  can_swap = each(true, false)
-  with_mall(two_screens, () => {
-    main_host().edit_disk(disk => { disk.supports_swaps = can_swap })
-    expect run_command("prepare mall out").exit_code == 0
-    write_file("out/screens/gate/stray.mp4", "stray")
-    write_file("out/screens/former/001_menya.mp4", "menya")
-    expect run_command(prepare_february).exit_code == 0
-    expect files_in("out") == loops_in_february.map(file => "screens/{file}")
-  })
-}
-
-test "a booking that can't be placed doesn't hold up the others" with scenarios {
-  with_mall(two_screens, () => {
-    remove_file("mall/clips/menya.mp4")
-    expect run_command("prepare mall out").exit_code == 1
-    expect files_in("out").size == 6
-  })
-}
-
-test "a folder in a clip's place counts as a missing clip" with scenarios {
-  with_mall(two_screens, () => {
-    remove_file("mall/clips/menya.mp4")
-    write_file("mall/clips/menya.mp4/part1.mp4", "menya")
-    result = run_command("prepare mall out")
-    expect result.exit_code == 1
-    expect result.stdout.contains("B1, Menya (ramen): clips/menya.mp4 is missing or empty")
-    expect files_in("out").size == 6
-  })
-}
-
-test "a day that's over can't be prepared" with scenarios {
-  with_mall(two_screens, () => {
-    expect run_command("prepare mall out --date 2027-01-14")
-      == refusal("2027-01-14 is over in Tokyo, so its clips may have expired")
-    expect files_in("out").is_empty()
-  })
-}
-
-test "a folder with the manager's own files is refused" with scenarios {
-  with_mall(two_screens, () => {
-    write_file("papers/screens/map.pdf", "map")
-    expect run_command("prepare mall papers")
-      == refusal("OUT has files that signloop didn't make. Name a new or empty folder")
-    expect files_in("papers") == ["screens/map.pdf=map"]
-    expect run_command("prepare mall mall") == refusal("the mall's folder can't be inside OUT")
-  })
-}
-
-// OUT is from an earlier run, so only the mall's position can be the reason.
-test "a mall's folder anywhere below OUT is refused, and left alone" with scenarios {
-  place = each("out/mall", "out/screens", "out/screens/gate/mall", "out/.signloop/new")
-  with_mall(two_screens, () => {
-    expect run_command("prepare mall out").exit_code == 0
-    for file in files_in("mall") {
-      (path, some(contents)) = file.cut('=') else panic("each file has its contents")
-      write_file("{place}/{path}", contents)
-    }
-
-    before = files_in("out")
-    expect run_command("prepare {place} out") == refusal("the mall's folder can't be inside OUT")
-    expect files_in("out") == before
-  })
-}
-
-test "OUT may be below the mall's folder, or have a name that the mall's begins with"
-    with scenarios {
-  out = each("mall/cards", "mal")
-  with_mall(two_screens, () => {
-    expect run_command("prepare mall {out}").exit_code == 0
-    expect files_in("{out}/screens") == loops_on_15th
-  })
-}
-
-test "a run that stops on bad input leaves the old loops" with scenarios {
-  broken = each("mall/bookings.csv", "mall/clips/exit.png")
-  with_mall(two_screens, () => {
-    expect run_command("prepare mall out").exit_code == 0
-    write_file(broken, "")
-    expect run_command(prepare_february).exit_code == 2
-    expect files_in("out/screens") == loops_on_15th
-  })
-}
-
-test "a full disk leaves the old loops, and no draft" with scenarios {
-  with_mall(two_screens, () => {
-    expect run_command("prepare mall out").exit_code == 0
-    main_host().edit_disk(disk => { disk.free_bytes = 10 })
-    result = run_command(prepare_february)
-    expect result.exit_code == 3 and result.stdout == ""
-    expect files_in("out") == loops_on_15th.map(file => "screens/{file}")
-  })
-}
-
-test "whatever fails, the loops are all old or all new, and another run finishes" with scenarios {
-  (is_first_run, can_swap) = each((true, true), (false, true), (false, false))
-  with_mall(two_screens, () => {
-    main_host().edit_disk(disk => { disk.supports_swaps = can_swap })
-    originals = files_in("mall")
-    if not is_first_run { expect run_command("prepare mall out").exit_code == 0 }
-    var exit_code = -1
-    simulate(() => { exit_code = run_command(prepare_february).exit_code })
-
-    left = files_in("out/screens")
-    if left != loops_in_february {
-      expect exit_code != 0
-      expect left == loops_on_15th or (left.is_empty() and (is_first_run or not can_swap))
-    }
-
-    expect run_command(prepare_february).exit_code == 0
-    expect files_in("out") == loops_in_february.map(file => "screens/{file}")
-    expect files_in("mall") == originals
-  })
-}
-
-test "two runs at once act as if one ran after the other" with scenarios {
-  set_time_limit(120s)
-  with_mall(two_screens, () => check_concurrent("prepare mall out", prepare_february))
-}
-
-// Points in a run of `prepare` on `two_screens`, counted in file operations. The tests that use
-// them check that they still are what their names say.
-const before_its_turn = 20  // A run that began by reading the sheets would have read them by now.
-const while_copying = 100   // The first clip has been copied, and the last one hasn't.
-const after_the_end = 300
-
-// Holds `prepare` up before one of its file operations, and returns whether it got that far.
-fn hold_up_prepare(operation: Int, meanwhile: concurrent fn()) -> (CommandResult, Bool) {
-  (result, held) = sim.pause_at_file_operation(
-    operation,
-    10s,
-    () => run_command("prepare mall out"),
-    _ => meanwhile(),
-  )
-  (result, held is not none)
-}
-
-fn is_copying() -> Bool { 0 < files_in("out/.signloop/new").size < loops_on_15th.size }
-
-test "a run that was held up doesn't bring back a cancelled booking" with scenarios {
-  with_mall(two_screens, () => {
-    _ = hold_up_prepare(before_its_turn, () => {
-      expect not main_host().edit_disk(disk => disk.is_folder("out"))
-      change_mall(MallFolder { ..two_screens, bookings: [] })
-      expect run_command("prepare mall out").exit_code == 0
-    })
-
-    expect files_in("out/screens") == loops_in_february
-  })
-}
-
-test "wherever a run is held up, it never undoes a later one" with scenarios {
-  set_time_limit(120s)
-  change = each("the sheet", "the day")
-  operation = each(1..=after_the_end)
-  with_mall(two_screens, () => {
-    (_, later) = hold_up_prepare(operation, () => {
-      if change == "the day" {
-        move_clock(24h * 17)
-      } else {
-        change_mall(MallFolder { ..two_screens, bookings: [] })
-      }
-
-      expect run_command("prepare mall out").exit_code == 0
-    })
-
-    if operation == after_the_end { expect not later }
-    expect files_in("out/screens") == if later { loops_in_february } else { loops_on_15th }
-  })
-}
-
-test "a clip that's emptied during a run doesn't reach a screen" with scenarios {
-  with_mall(two_screens, () => {
-    (result, _) = hold_up_prepare(while_copying, () => {
-      expect is_copying()
-      write_file("mall/clips/exit.png", "")
-    })
-
-    expect files_in("out/screens").is_empty()
-    expect result.exit_code == 3
-  })
-}
-
-test "whenever a clip changes, the loops get one whole version of it or aren't made"
-    with scenarios {
-  set_time_limit(120s)
-  contents = each("", "new exit")
-  operation = each(1..=after_the_end)
-  with_mall(two_screens, () => {
-    (result, _) = hold_up_prepare(operation, () => write_file("mall/clips/exit.png", contents))
-    left = files_in("out/screens")
-    if result.exit_code == 0 {
-      expect left == loops_on_15th
-        or left == loops_on_15th.map(file => file.replace("=exit", "=new exit"))
-    } else {
-      expect files_in("out").is_empty() and result.stderr.contains("clips/exit.png")
-      expect result.exit_code == if result.stderr.contains("missing or empty") { 2 } else { 3 }
-    }
-  })
-}
-
-test "a clip that's linked into OUT during a run isn't deleted" with scenarios {
-  with_mall(two_screens, () => {
-    expect run_command("prepare mall out").exit_code == 0
-    write_file("out/screens/fair.mp4", "fair")
-    before = files_in("out")
-    (result, _) = hold_up_prepare(while_copying, () => {
-      expect is_copying()
-      main_host().run_function(
-        () => file_details.make_symlink("../../out/screens/fair.mp4", "mall/clips/fair.mp4")
-      )
-    })
-
-    expect files_in("out") == before
-    expect result == refusal("clips/fair.mp4 is a link that leads out of clips/")
-  })
-}
-
 test "a character that can't be seen doesn't stop shops from competing" with scenarios {
   shops: List<Text> = ["Menya,ramen", "Tora,ramen\u{200b}"]
   with_mall(MallFolder { ..two_screens, shops, notices: [] }, () => {
     expect run_command("preview mall").stdout
       .contains("B2, Tora (ramen): gate would have too few other clips")
-  })
-}
-
-test "a screens.csv that has lost its rows doesn't wipe the loops" with scenarios {
-  with_mall(two_screens, () => {
-    expect run_command("prepare mall out").exit_code == 0
-    bookings = two_screens.bookings.map(row => row.replace("east", "all"))
-    change_mall(MallFolder { ..two_screens, screens: [], bookings })
-    expect run_command("prepare mall out") == refusal("screens.csv: there are no screens")
-    expect files_in("out/screens") == loops_on_15th
   })
 }
 
