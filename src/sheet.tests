@@ -170,3 +170,8 @@ test "a hidden row is named before missing columns or cells, and later rows are 
   expect counts("plays,memo\n\"2,a\n3,b\"\n,c").1
     == ["f.csv line 2: {hidden_row}", "f.csv line 4: plays is blank"]
 }
+
+test "a blank sheet is refused for its quote, if its last row has a quoted line break" {
+  expect counts(" \n\"\n\",\n").1 == ["f.csv line 2: {hidden_row}"]
+  expect counts("\"\n\",\n \n").1 == ["f.csv: the column plays is missing"]
+}

@@ -50,6 +50,20 @@ test "ditto marks don't hide a booking in a row that's over" with scenarios {
   })
 }
 
+test "a quote that opens in the headings doesn't hide the only row" with scenarios {
+  folder = MallFolder {
+    shops: [],
+    notice_headings: `id,clip,seconds,plays,zones,from,until,required,"memo`,
+    notices: [`N1",n.png,10,1,all,2999-01-01,,yes,exits`],
+    clips: ["n.png"],
+  }
+
+  with_mall(folder, () => {
+    expect run_command("preview mall --date 2999-01-10")
+      == refusal("notices.csv line 1: a quote closes on a later line, and may hide a row")
+  })
+}
+
 test "days under the heading 曜日 aren't taken for every day" with scenarios {
   folder = MallFolder {
     booking_headings: "{booking_columns},曜日",

@@ -77,6 +77,43 @@ test "the outlook shows a booking that loses its separator" with scenarios {
   })
 }
 
+test "the outlook shows a booking that never gets in" with scenarios {
+  folder = MallFolder {
+    screens: ["gate,east,40"],
+    shops: ["Tora,ramen", "Take,ramen", "Books,", "Keys,", "Shoes,"],
+    notices: [],
+    bookings: [
+      "B1,Tora,a.mp4,10,1,east,2999-01-01,2999-01-31",
+      "B2,Take,b.mp4,10,1,east,2999-01-01,2999-01-31",
+      "B3,Books,c.mp4,10,1,east,2999-01-01,2999-01-31",
+      "B4,Keys,d.mp4,10,1,east,2999-01-01,2999-01-31",
+      "B5,Shoes,e.mp4,10,1,east,2999-01-01,2999-01-31",
+    ],
+    clips: ["a.mp4", "b.mp4", "c.mp4", "d.mp4", "e.mp4"],
+  }
+
+  with_mall(folder, () => {
+    expect run_command("outlook mall --date 2999-01-10") == CommandResult {
+      exit_code: 1,
+      stdout: """
+        2999-01-10 to 2999-01-31: placed 4 of 5 bookings
+          gate: 0 s unbooked, new loop
+          Not placed: B5, Shoes: needs 1 x 10 s, but gate has 0 s unbooked
+
+        Bookings:
+          B1, Tora (ramen): 22 of 22 days
+          B2, Take (ramen): 22 of 22 days
+          B3, Books: 22 of 22 days
+          B4, Keys: 22 of 22 days
+          B5, Shoes: 0 of 22 days
+
+        Placed 4 of 5 bookings in full from 2999-01-10 to 2999-01-31.
+
+        """,
+    }
+  })
+}
+
 test "the outlook goes on past a day with no loops" with scenarios {
   folder = MallFolder {
     notices: [

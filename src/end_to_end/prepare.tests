@@ -28,6 +28,36 @@ test "a screen with nothing to play gets an empty folder" with scenarios {
   })
 }
 
+test "prepare notes an empty screen, and an optional notice that's cut short" with scenarios {
+  folder = MallFolder {
+    screens: ["gate,east,19", "stairs,west,60"],
+    shops: [],
+    notices: ["N1,n.png,10,1,east,2999-01-01,,yes", "N2,o.png,5,3,east,2999-01-01,,no"],
+    clips: ["n.png", "o.png"],
+  }
+
+  with_mall(folder, () => {
+    expect run_command("prepare mall out --date 2999-01-10") == CommandResult {
+      stdout: """
+        gate (zone east): 15 s of 19 s
+          001_n.png  10 s  N1  required notice
+          002_o.png   5 s  N2  optional notice
+          Note: optional notice N2 gets 1 of 3 plays.
+
+        stairs (zone west): 0 s of 60 s
+          Note: this screen has nothing to play.
+
+        Placed 0 of 0 bookings for 2999-01-10.
+        Prepared the folders for 2 screens.
+
+        """,
+    }
+
+    expect files_in("out/screens") == ["gate/001_n.png=n", "gate/002_o.png=o"]
+    expect main_host().edit_disk(disk => disk.is_folder("out/screens/stairs"))
+  })
+}
+
 test "expired clips, stray files and former screens don't remain" with scenarios {
   can_swap = each(true, false)
   with_mall(two_screens, () => {
@@ -63,6 +93,21 @@ test "a day that's over can't be prepared" with scenarios {
   with_mall(two_screens, () => {
     expect run_command("prepare mall out --date 2027-01-14")
       == refusal("2027-01-14 is over in Tokyo, so its clips may have expired")
+    expect files_in("out").is_empty()
+  })
+}
+
+test "no screen gets a loop if the required notices don't fit one" with scenarios {
+  folder = MallFolder {
+    screens: ["gate,east,60", "stairs,west,30"],
+    shops: [],
+    notices: ["N1,n.png,10,1,all,2999-01-01,,yes", "N2,d.png,15,2,all,2999-01-01,,yes"],
+    clips: ["d.png", "n.png"],
+  }
+
+  with_mall(folder, () => {
+    expect run_command("prepare mall out --date 2999-01-10")
+      == refusal("N2, required notice: needs 2 x 15 s, but stairs has 20 s unbooked")
     expect files_in("out").is_empty()
   })
 }

@@ -26,6 +26,33 @@ test "the preview shows each loop, and when to replace them" with scenarios {
   })
 }
 
+test "a required notice keeps two competitors apart" with scenarios {
+  folder = MallFolder {
+    shops: ["Tora,ramen", "Take,ramen"],
+    notices: ["N1,n.png,5,2,all,2999-01-01,,yes"],
+    bookings: [
+      "B1,Tora,a.mp4,15,1,east,2999-01-01,2999-01-31",
+      "B2,Take,b.mp4,7.5,1,east,2999-01-01,2999-01-31",
+    ],
+  }
+
+  with_mall(folder, () => {
+    expect run_command("preview mall --date 2999-01-10") == CommandResult {
+      stdout: """
+        gate (zone east): 32.5 s of 60 s
+          001_n.png    5 s  N1  required notice
+          002_a.mp4   15 s  B1  Tora (ramen)
+          003_n.png    5 s  N1  required notice
+          004_b.mp4  7.5 s  B2  Take (ramen)
+
+        Placed 2 of 2 bookings for 2999-01-10.
+        Replace these loops before opening on 2999-02-01, when the clips that are due change.
+
+        """,
+    }
+  })
+}
+
 test "the preview says why each booking wasn't placed" with scenarios {
   folder = MallFolder {
     ..two_screens,
@@ -49,6 +76,70 @@ test "the preview says why each booking wasn't placed" with scenarios {
 
       Placed 2 of 5 bookings
       """)
+  })
+}
+
+test "a booking that's a millisecond too long for one screen is on none" with scenarios {
+  folder = MallFolder {
+    screens: ["gate,east,60", "stairs,west,30"],
+    notices: ["N1,n.png,10,1,all,2999-01-01,,yes"],
+    bookings: [
+      "B1,Tora,a.mp4,20.001,1,all,2999-01-01,2999-01-31",
+      "B2,Books,b.mp4,20,1,east;west,2999-01-01,2999-01-31",
+    ],
+  }
+
+  with_mall(folder, () => {
+    expect run_command("preview mall --date 2999-01-10") == CommandResult {
+      exit_code: 1,
+      stdout: """
+        gate (zone east): 30 s of 60 s
+          001_n.png  10 s  N1  required notice
+          002_b.mp4  20 s  B2  Books
+
+        stairs (zone west): 30 s of 30 s
+          001_n.png  10 s  N1  required notice
+          002_b.mp4  20 s  B2  Books
+
+        Not placed:
+          B1, Tora (ramen): needs 1 x 20.001 s, but stairs has 0 s unbooked
+
+        Placed 1 of 2 bookings for 2999-01-10.
+        Replace these loops before opening on 2999-02-01, when the clips that are due change.
+
+        """,
+    }
+  })
+}
+
+test "a booking whose clip is empty leaves its time to the next" with scenarios {
+  folder = MallFolder {
+    screens: ["gate,east,40"],
+    notices: ["N1,n.png,10,1,all,2999-01-01,,yes"],
+    bookings: [
+      "B1,Tora,a.mp4,30,1,east,2999-01-01,2999-01-31",
+      "B2,Books,b.mp4,30,1,east,2999-01-01,2999-01-31",
+    ],
+    clips: ["b.mp4", "n.png"],
+  }
+
+  with_mall(folder, () => {
+    write_file("mall/clips/a.mp4", "")
+    expect run_command("preview mall --date 2999-01-10") == CommandResult {
+      exit_code: 1,
+      stdout: """
+        gate (zone east): 40 s of 40 s
+          001_n.png  10 s  N1  required notice
+          002_b.mp4  30 s  B2  Books
+
+        Not placed:
+          B1, Tora (ramen): clips/a.mp4 is missing or empty
+
+        Placed 1 of 2 bookings for 2999-01-10.
+        Replace these loops before opening on 2999-02-01, when the clips that are due change.
+
+        """,
+    }
   })
 }
 

@@ -1,6 +1,6 @@
 // Where OUT may be. The scripts in test/ try links, on a real disk.
 import server/scenarios { run_command, write_file }
-import ../main { files_in, loops_on_15th, refusal, two_screens, with_mall }
+import ../main { MallFolder, files_in, loops_on_15th, refusal, two_screens, with_mall }
 
 test "a folder with the manager's own files is refused" with scenarios {
   with_mall(two_screens, () => {
@@ -9,6 +9,21 @@ test "a folder with the manager's own files is refused" with scenarios {
       == refusal("OUT has files that signloop didn't make. Name a new or empty folder")
     expect files_in("papers") == ["screens/map.pdf=map"]
     expect run_command("prepare mall mall") == refusal("the mall's folder can't be inside OUT")
+  })
+}
+
+test "one file of the manager's is enough to refuse OUT" with scenarios {
+  folder = MallFolder {
+    shops: [],
+    notices: ["N1,n.png,10,1,all,2999-01-01,,yes"],
+    clips: ["n.png"],
+  }
+
+  with_mall(folder, () => {
+    write_file("out/map.pdf", "map")
+    expect run_command("prepare mall out --date 2999-01-10")
+      == refusal("OUT has files that signloop didn't make. Name a new or empty folder")
+    expect files_in("out") == ["map.pdf=map"]
   })
 }
 
