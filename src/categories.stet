@@ -1,6 +1,6 @@
 // Decides which spellings in shops.csv are one category, and which categories overlap.
 import unicode
-import ./sheet { key }
+import ./names { key }
 
 pub type Categories {
   spellings: Map<Text, Text>,  // The first spelling of each category, by its key.

@@ -2,9 +2,11 @@
 import time { Date }
 import ./categories { Categories }
 import ./mall { Item, Kind, Mall, Screen, Shop }
+import ./names { key }
 import ./numbering { max_name_bytes }
+import ./row { Mistake, Row }
 import ./rules { have_own_ids }
-import ./sheet { Mistake, OptionalColumn, Row, key, read_rows }
+import ./sheet { OptionalColumn, read_rows }
 
 pub data Sheets { screens: Text, shops: Text, notices: Text, bookings: Text }
 pub data Invalid { problems: List<Text> }

@@ -5,7 +5,7 @@ import ./audit { Loop }
 import ./mall { Item }
 import ./numbering { file_name }
 import ./plan { Plan }
-import ./sheet { Seconds }
+import ./row { Seconds }
 
 pub fn preview(plan: Plan) -> Text {
   var sections = plan.loops.map(made => describe_loop(plan, made))
