@@ -1,20 +1,18 @@
-// Reads the rows of a CSV file, as a person types them in a Japanese spreadsheet.
+// Reads the rows of a CSV file, as a person types them in a Japanese spreadsheet. The cells in
+// `reader.row` are always raw, and those in a Heading or a Row are always trimmed.
 import csv
 import unicode
 import ./names { is_unseen, key }
+import ./quotes
 import ./row { Mistake, Row }
-
-fn tidy(cell: Str) -> Str {
-  if cell.chars.all(is_unseen) { "" } else { unicode.trim(cell) }
-}
 
 // A column that a sheet may leave out, unless another heading contains one of the `hints`.
 pub data OptionalColumn { name: Text, hints: List<Text> }
 
-fn OptionalColumn.resembles(self, heading: Str) -> Bool {
-  letters = key(heading).replace("_", "").replace("-", "")
-  @hints.any(hint => letters.contains(hint))
-}
+// `name` is the key of `text`. Columns are matched by the name, and messages quote the text.
+type Heading { text: Text, name: Text }
+
+const stray_quote = "a quote closes on a later line, and may hide a row"
 
 // Passes each row that isn't blank to `add`, and returns a message for each mistake. The file needs
 // all of `columns`. An `optional` one that it lacks is read as blank, and any others are ignored.
@@ -25,96 +23,109 @@ pub fn read_rows(
   add: fn(Row) fails Mistake,
   optional: [OptionalColumn] = [],
 ) -> List<Text> {
-  var problems = List<Text>()
+  var reader = csv.reader(text, ','), problems = List<Text>()
   {
-    var reader = csv.reader(text, ',')
-    names = (next_row(edit reader) else []).map(name => key(name))
-    (headings, heading_line) = (reader.row, reader.line)
-    if may_hide_row(headings, names.size) { return [stray_quote(file, heading_line)] }
-    missing = missing_columns(file, headings, columns, optional)
-    if not missing.is_empty() { return missing }
+    headings = read_headings(edit reader)
+    problems = check_headings(file, reader, headings, columns, optional)
+    if not problems.is_empty() { return problems }
 
-    known = columns + optional.map(column => column.name)
-    if known.any(column => names.count(name => name == column) > 1) {
-      fail csv.ParseError { line: reader.line, kind: :duplicate_column }
-    }
-
-    var has_rows = false
-    while next_row(edit reader) is some(row) {
-      has_rows = true
-      if may_hide_row(reader.row, names.size) {
-        problems.push(stray_quote(file, reader.line))
-        continue
+    while next_row(edit reader) {
+      add(read_row(reader, headings, optional)) catch Mistake(mistake) {
+        problems.push(at_line(file, reader.line, mistake.message))
       }
-
-      if row.size != names.size {
-        fail csv.ParseError { line: reader.line, kind: :wrong_cell_count }
-      }
-
-      var cells = Map<Text, Text>()
-      for column in optional { cells[column.name] = "" }
-      for at, name in names { cells[name] = row[at] }
-      add(Row { cells }) catch e { problems.push("{file} line {reader.line}: {e.message}") }
     }
-
-    if not has_rows and end_in_row(headings, columns) { return [stray_quote(file, heading_line)] }
   } catch e {
-    problems.push("{file} line {e.line}: {e.kind.message()}")
+    problems.push(at_line(file, e.line, "{e.kind.message()}"))
   }
 
   problems
 }
 
-// Returns a message for each column that's needed, and each heading that may be a mistyped one.
-fn missing_columns(
+fn at_line(file: Str, line: Size, message: Str) -> Text { "{file} line {line}: {message}" }
+
+// Moves to the next row that isn't blank, and returns whether there is one.
+fn next_row(edit reader: csv.Reader) -> Bool {
+  while reader.next() {
+    if reader.row.any(cell => not trim(cell).is_empty()) { return true }
+  }
+
+  false
+}
+
+fn is_on_last_row(reader: csv.Reader) -> Bool {
+  var ahead = copy reader
+  not next_row(edit ahead)
+}
+
+fn trim(cell: Str) -> Str {
+  if cell.chars.all(is_unseen) { "" } else { unicode.trim(cell) }
+}
+
+fn read_headings(edit reader: csv.Reader) -> List<Heading> {
+  if not next_row(edit reader) { return [] }
+  reader.row.map(cell => Heading { text: trim(cell), name: key(cell) })
+}
+
+// Returns what's wrong with the headings, which the reader has just read.
+fn check_headings(
   file: Str,
-  headings: [Text],
+  reader: csv.Reader,
+  headings: [Heading],
   columns: [Text],
   optional: [OptionalColumn],
 ) -> List<Text> {
-  names = headings.map(heading => key(heading))
-  var problems: List<Text> = columns
-    .filter(column => not names.has(column))
-    .map(column => "{file}: the column {column} is missing")
-  for column in optional {
-    if names.has(column.name) { continue }
-    problems += headings
-      .filter(heading => column.resembles(heading))
-      .map(
-        heading => "{file}: the heading \"{tidy(heading)}\" looks like {column.name}, which is missing"
-      )
+  if quotes.may_hide_row(reader.row, headings.size) {
+    return [at_line(file, reader.line, stray_quote)]
   }
 
-  problems
-}
+  lacking = missing_columns(headings, columns) + mistyped_headings(headings, optional)
+  if not lacking.is_empty() { return lacking.map(message => "{file}: {message}") }
 
-const line_breaks = ascii_set("\r\n")
-
-// Two stray quotes in one column make a cell of all that's between them, which includes a row's
-// worth of commas. The cells have to be untrimmed, since the line break may be at either end.
-fn may_hide_row(cells: [Text], width: Size) -> Bool {
-  cells.any(cell => cell.find_in(line_breaks) is not none and cell.count(",") >= width - 1)
-}
-
-// A stray quote in the headings that closes in an earlier column of a row makes more headings of
-// that row's cells. A later row would then be too short, but there may be none.
-fn end_in_row(headings: [Text], columns: [Text]) -> Bool {
-  text = headings.join(",")
-  [first, .., last] = text.split_in(line_breaks) else return false
-  names = first.split(',').map(name => key(name))
-  columns.all(column => names.has(column)) and last.count(",") >= names.size - 1
-}
-
-fn stray_quote(file: Str, line: Size) -> Text {
-  "{file} line {line}: a quote closes on a later line, and may hide a row"
-}
-
-// Returns the cells of the next row that isn't blank.
-fn next_row(edit reader: csv.Reader) -> List<Text>? {
-  while reader.next() {
-    cells: List<Text> = reader.row.map(cell => tidy(cell))
-    if cells.any(cell => not cell.is_empty()) { return cells }
+  known = columns + optional.map(column => column.name)
+  if known.any(column => headings.count(heading => heading.name == column) > 1) {
+    fail csv.ParseError { line: reader.line, kind: :duplicate_column }
   }
 
-  none
+  if quotes.look_like_headings_and_row(reader.row, columns) and is_on_last_row(reader) {
+    return [at_line(file, reader.line, stray_quote)]
+  }
+
+  []
+}
+
+fn has_column(headings: [Heading], name: Str) -> Bool {
+  headings.any(heading => heading.name == name)
+}
+
+fn missing_columns(headings: [Heading], columns: [Text]) -> List<Text> {
+  columns
+    .filter(column => not has_column(headings, column))
+    .map(column => "the column {column} is missing")
+}
+
+fn mistyped_headings(headings: [Heading], optional: [OptionalColumn]) -> List<Text> {
+  optional.filter(column => not has_column(headings, column.name)).flat_map(column => {
+    headings
+      .filter(heading => heading.resembles(column))
+      .map(heading => "the heading \"{heading.text}\" looks like {column.name}, which is missing")
+  })
+}
+
+fn Heading.resembles(self, column: OptionalColumn) -> Bool {
+  letters = @name.replace("_", "").replace("-", "")
+  column.hints.any(hint => letters.contains(hint))
+}
+
+// Returns the row that the reader is on. A Mistake costs just this row, and a ParseError ends the
+// sheet.
+fn read_row(reader: csv.Reader, headings: [Heading], optional: [OptionalColumn]) -> Row {
+  if quotes.may_hide_row(reader.row, headings.size) { fail Mistake { message: stray_quote } }
+  if reader.row.size != headings.size {
+    fail csv.ParseError { line: reader.line, kind: :wrong_cell_count }
+  }
+
+  var cells = Map<Text, Text>()
+  for column in optional { cells[column.name] = "" }
+  for at, heading in headings { cells[heading.name] = trim(reader.row[at]) }
+  Row { cells }
 }
