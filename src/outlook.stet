@@ -6,7 +6,8 @@ import ./admission { Unplaced }
 import ./audit { Loop }
 import ./mall { Item, Mall }
 import ./period { Period }
-import ./plan { PlainPlan, Plan, RecentLoops, plain_plan }
+import ./plan { PlainPlan, Plan, plain_plan }
+import ./recent_loops { RecentLoops }
 import ./rules { have_own_ids, is_current }
 
 pub data Outlook {
@@ -126,7 +127,7 @@ fn plan_stretches(mall: Mall, range: Period) -> List<Stretch> {
     }
 
     stretches.push(Stretch { days, outcome: :planned(summarize(plan, previous)) })
-    recent.remember(plan)
+    recent.remember(plan.lineups, plan.loops)
     previous = plan.loops
   }
 

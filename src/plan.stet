@@ -1,25 +1,27 @@
 // One day's loops for the whole mall, and what couldn't be placed in them.
-part proofs/plan
+part proofs/plan, proofs/plain_plan
 
 import time { Date }
 import ./admission {
   Unplaced, admit_bookings, admit_notices, has_just_notices, have_taken, items_of, required_time,
 }
 import ./audit { Loop, is_owed, keeps_rules }
+import ./finishing { finish, is_finished_as, is_loop_of }
 import ./lineup { Lineup }
 import ./mall { Item, Mall, Screen }
+import ./recent_loops { RecentLoops }
 import ./rules {
   has_its_plays, have_own_ids, is_current, is_in_zone, is_on_weekday, is_part_of,
   keeps_rivals_apart, part_has_own_ids,
 }
-import ./spacing { arrange }
 
 pub type Plan {
   pub readonly mall: Mall,
   pub readonly day: Date,
   pub readonly loops: List<Loop>,
   pub readonly unplaced: List<Unplaced>,
-  lineups: List<Lineup>,
+  // What each loop was made from. The outlook remembers a loop by its lineup, to use it again.
+  pub readonly lineups: List<Lineup>,
 }
   // Each screen has a loop, which keeps to its limit and keeps competitors apart.
   claim @loops.map(made => made.screen) == @mall.screens
@@ -130,79 +132,4 @@ pub fn Plan.new(
   proof audit_passes(mall, day, stages, loops, left_out)
   if not keeps_rules(mall, day, loops, left_out) { panic("a loop failed its audit") }
   Plan { mall, day, loops, unplaced, lineups }
-}
-
-pub type PlainPlan = stopped(notice: Unplaced) | made(loops: List<Loop>, refused: List<Unplaced>)
-
-// Planning that's given no day, clips or other rows, and so can't depend on them. Only claims use
-// it, to say that `preview` and `outlook` get the same plan.
-pub fn plain_plan(screens: [Screen], rows: [Item]) -> PlainPlan {
-  proved require have_own_ids(rows)
-
-  var lineups = admit_notices(screens, rows) catch notice { return :stopped(notice) }
-  refused = admit_bookings(edit lineups, rows)
-  :made(finish_all(lineups), refused)
-}
-
-fn finish_all(lineups: [Lineup]) -> List<Loop> {
-  proved require every lineup in lineups { lineup.has_sound_fillers() and lineup.is_uncrowded() }
-  claim result.size == lineups.size and every at, made in result { made == finish(lineups[at]) }
-
-  lineups.map(lineup => finish(lineup))
-}
-
-fn finish(lineup: Lineup) -> Loop {
-  proved require lineup.has_sound_fillers() and lineup.is_uncrowded()
-  claim result.screen == lineup.screen
-  claim result.plays.sum(play => play.length) <= lineup.screen.limit
-  claim keeps_rivals_apart(result.plays) and lineup.is_played_by(result.plays)
-  claim never panics
-
-  plays = lineup.plays() else panic("a booking that crowds a screen is never accepted")
-  arranged = arrange(plays) else panic("a screen that isn't crowded has a safe order")
-  Loop { screen: lineup.screen, plays: arranged }
-}
-
-spec fn is_finished_as(lineup: Lineup, made: Loop) -> Bool {
-  lineup.has_sound_fillers()
-    and lineup.is_uncrowded()
-    and made == finish(lineup)
-    and is_loop_of(made, lineup)
-}
-
-type KnownLoop { lineup: Lineup, made: Loop }
-  claim is_finished_as(@lineup, @made)
-
-// Each screen's latest loops, oldest first. Finding a loop's order is most of the work of planning,
-// and a screen's lineup is often one that it had on an earlier day.
-pub type RecentLoops { by_screen: Map<Text, List<KnownLoop>> }
-
-// That's enough for a different loop on each weekday, and keeps a long outlook's memory bounded.
-const loops_kept_per_screen = 7
-
-pub fn RecentLoops.new() -> RecentLoops { RecentLoops { by_screen: Map() } }
-
-pub fn RecentLoops.remember(edit self, plan: Plan) {
-  for at, lineup in plan.lineups {
-    edit kept = @by_screen.get_or_insert(lineup.screen.name, [])
-    if kept.any(known => known.lineup == lineup) { continue }
-    if kept.size == loops_kept_per_screen { _ = kept.remove(0) }
-    kept.push(KnownLoop { lineup, made: plan.loops[at] })
-  }
-}
-
-fn RecentLoops.recall(self, lineup: Lineup) -> Loop? {
-  claim if result is some(made) { is_finished_as(lineup, made) }
-  claim never panics
-
-  kept = try @by_screen.get(lineup.screen.name)
-  kept.first_where(known => known.lineup == lineup)?.made
-}
-
-fn RecentLoops.recall_or_finish(self, lineups: [Lineup]) -> List<Loop> {
-  proved require every lineup in lineups { lineup.has_sound_fillers() and lineup.is_uncrowded() }
-  claim result.size == lineups.size
-    and every at, made in result { is_finished_as(lineups[at], made) }
-
-  lineups.map(lineup => @recall(lineup) else finish(lineup))
 }

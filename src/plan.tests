@@ -214,16 +214,3 @@ test "plans agree with a full search, and give true reasons" (seed: Int) {
     compare_with_model(mall, mall.items.get(rng.below(30))?.clip else "")
   }
 }
-
-test "recent loops don't change a plan, and only a week's worth are kept" (counts: List<u8>) {
-  var recent = RecentLoops()
-  for count in counts {
-    items = [required("N", 2), booking("A", none, 1 + count % 9)]
-    mall = Mall { screens: [screen(110), screen(60)], items }
-    plan = Plan(mall, january(15), Set.of(items.map(item => item.clip)), recent)
-    expect plan == planned(mall.screens, items)
-    recent.remember(plan)
-    expect plan.lineups.filter_map(lineup => recent.recall(lineup)) == plan.loops
-    expect recent.by_screen.all((_, kept) => kept.size <= 7)
-  }
-}

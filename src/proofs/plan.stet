@@ -64,13 +64,6 @@ proof fn audit_passes(mall: Mall, day: Date, stages: Stages, loops: [Loop], left
   }
 }
 
-spec fn is_loop_of(made: Loop, lineup: Lineup) -> Bool {
-  made.screen == lineup.screen
-    and made.plays.sum(play => play.length) <= made.screen.limit
-    and keeps_rivals_apart(made.plays)
-    and lineup.is_played_by(made.plays)
-}
-
 // Each current item is either ready or without its clip.
 spec fn is_split(items: [Item], day: Date, ready: [Item], without_clips: [Item]) -> Bool {
   every item: Item {
