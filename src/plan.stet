@@ -11,8 +11,8 @@ import ./lineup { Lineup }
 import ./mall { Item, Mall, Screen }
 import ./recent_loops { RecentLoops }
 import ./rules {
-  has_its_plays, have_own_ids, is_current, is_in_zone, is_on_weekday, is_part_of,
-  keeps_rivals_apart, part_has_own_ids,
+  has_its_plays, have_own_ids, is_current, is_in_zone, is_part_of, keeps_rivals_apart,
+  part_has_own_ids,
 }
 
 pub type Plan {
@@ -27,7 +27,8 @@ pub type Plan {
   claim @loops.map(made => made.screen) == @mall.screens
   claim every made in @loops { made.plays.sum(play => play.length) <= made.screen.limit }
   claim every made in @loops { keeps_rivals_apart(made.plays) }
-  // Nothing plays that's unknown, out of date, for another zone or listed as not placed.
+  // Nothing plays that's unknown, out of date, on its day off, for another zone or listed as not
+  // placed.
   claim every made in @loops {
     every play in made.plays {
       @mall.items.has(play)
@@ -35,10 +36,6 @@ pub type Plan {
         and is_in_zone(play, made.screen)
         and not is_listed(play.id, @unplaced)
     }
-  }
-  // No loop holds a row on a weekday that the row leaves out.
-  claim every made in @loops {
-    every play in made.plays { is_on_weekday(play, @day) }
   }
   // Whatever is current gets its plays on every screen of its zones, or the manager is told.
   claim every made in @loops {

@@ -22,11 +22,7 @@ pub spec fn keeps_rivals_apart(plays: [Item]) -> Bool {
 pub spec fn is_current(item: Item, day: Date) -> Bool {
   item.first_day <= day
     and not (item.last_day is some(last) and last < day)
-    and is_on_weekday(item, day)
-}
-
-pub spec fn is_on_weekday(item: Item, day: Date) -> Bool {
-  item.weekdays.included[day.weekday() - 1]
+    and item.weekdays.included[day.weekday() - 1]
 }
 
 pub spec fn is_in_zone(item: Item, screen: Screen) -> Bool { item.zones.has(screen.zone) }
