@@ -1,48 +1,34 @@
-#!/bin/sh
+#!/bin/bash
 # Runs a heavily overbooked mall, with 60 screens, 300 shops and 2,000 bookings, through the built
 # program. Then it checks the folders themselves against the rules.
 set -eu
+. "$(dirname "$0")/helpers.sh"
 
-mkdir -p mall/clips
-awk 'BEGIN {
-  print "screen,zone,seconds" > "mall/screens.csv"
-  for (i = 0; i < 60; i++) print "s" i ",z" i % 12 "," 600 + i % 5 * 150 > "mall/screens.csv"
+for i in {0..59}; do echo "s$i,z$((i % 12)),$((600 + i % 5 * 150))"; done | write_sheet screens
 
-  # Two shops in three are in category 0, so separators are scarce.
-  print "shop,category" > "mall/shops.csv"
-  for (i = 0; i < 300; i++) {
-    category[i] = i % 3 ? 0 : i % 20
-    print "shop" i ",c" category[i] > "mall/shops.csv"
-  }
+# Two shops in three are in category 0, so separators are scarce.
+for i in {0..299}; do category[i]=$((i % 3 ? 0 : i % 20)); done
+for i in {0..299}; do echo "shop$i,c${category[i]}"; done | write_sheet shops
 
-  # A clip is named ID_SHOP_CATEGORY_SECONDS_PLAYS_STATE, so that a listing shows all of them.
-  print "id,clip,seconds,plays,zones,from,until,required" > "mall/notices.csv"
-  print "N," clip("N_public_public_10_4_live") ",10,4,all,2027-01-01,,yes" > "mall/notices.csv"
-  print "id,shop,clip,seconds,plays,zones,from,until" > "mall/bookings.csv"
-  for (i = 0; i < 2000; i++) {
-    shop = i % 299; seconds = 5 + i % 5 * 5; plays = i % 7 ? 1 : 4; is_live = i % 11
-    name = clip("B" i "_" shop "_" category[shop] "_" seconds "_" plays (is_live ? "_live" : "_expired"))
-    zones = i % 97 ? "z" i % 12 ";z" int(i / 12) % 12 : "all"
-    print "B" i ",shop" shop "," name "," seconds "," plays "," zones ",2027-01-01," \
-      (is_live ? "2999-01-01" : "2998-12-31") > "mall/bookings.csv"
-  }
-}
+# A clip is named ID_SHOP_CATEGORY_SECONDS_PLAYS_STATE, so that a listing shows all of them.
+write_sheet notices <<< N,N_public_public_10_4_due,10,4,all,2027-01-01,,yes
+for i in {0..1999}; do
+  shop=$((i % 299)) seconds=$((5 + i % 5 * 5)) plays=$((i % 7 ? 1 : 4))
+  if ((i % 97)); then zones="z$((i % 12));z$((i / 12 % 12))"; else zones=all; fi
+  if ((i % 11)); then state=due until=2999-01-01; else state=expired until=2998-12-31; fi
+  clip=B${i}_${shop}_${category[shop]}_${seconds}_${plays}_$state
+  echo "B$i,shop$shop,$clip,$seconds,$plays,$zones,2027-01-01,$until"
+done | write_sheet bookings
+write_clips N_public_public_10_4_due $(tail -n +2 mall/bookings.csv | cut -d, -f3)
 
-function clip(name) {
-  print name > ("mall/clips/" name)
-  close("mall/clips/" name)
-  return name
-}'
+expect_exit 1 "$PROGRAM" prepare mall cards --date 2999-01-01
+mv out report
 
-code=0
-"$PROGRAM" prepare mall cards --date 2999-01-01 > report || code=$?
-[ "$code" = 1 ]
-
-for screen in $(seq 0 59); do
+for screen in {0..59}; do
   ls "cards/screens/s$screen" | awk -F_ -v screen="$screen" '
     function refuse(why) { print "screen " screen ": " why; exit 1 }
     { shop[NR] = $3; category[NR] = $4; seconds += $5; promised[$2] = $6; count[$2]++ }
-    $7 != "live" { refuse($0 " has expired") }
+    $7 != "due" { refuse($0 " has expired") }
     END {
       limit = 600 + screen % 5 * 150
       if (seconds > limit || seconds < 570) refuse("the loop lasts " seconds " s")
@@ -58,8 +44,6 @@ for screen in $(seq 0 59); do
 done
 
 # The outlook gives the same refusals for that day, after which nothing is booked.
-code=0
-"$PROGRAM" outlook mall --date 2999-01-01 --until 9999-12-31 > ahead || code=$?
-[ "$code" = 1 ]
-sed -n 's/^  Not placed: /  /p' ahead > refusals
+expect_exit 1 "$PROGRAM" outlook mall --date 2999-01-01 --until 9999-12-31
+sed -n 's/^  Not placed: /  /p' out > refusals
 grep '^  B' report | cmp - refusals

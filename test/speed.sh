@@ -2,28 +2,28 @@
 # A year's outlook of a busy mall takes no longer than ten previews. The times are the processor's,
 # and a preview is timed both before and after, since a shared machine's speed drifts.
 set -eu
+. "$(dirname "$0")/helpers.sh"
 
 year=2999-01-01,2999-12-31
 
 # Makes a mall with $1 screens and 30 bookings for the year, and adds the rows on standard input.
-make_mall() {
-  mkdir -p mall/clips
-  for clip in n.png w.mp4 b{0..29}.mp4; do echo "$clip" > "mall/clips/$clip"; done
-  columns=clip,seconds,plays,zones,from,until
-  printf '%s\n' "id,required,$columns" N1,yes,n.png,10,4,all,2999-01-01, > mall/notices.csv
-  echo screen,zone,seconds > mall/screens.csv
-  for ((i = 0; i < $1; i++)); do echo "s$i,z$((i % 12)),600"; done >> mall/screens.csv
-  echo shop,category > mall/shops.csv
-  for i in {0..29}; do echo "p$i,c$((i % 10))"; done >> mall/shops.csv
-  echo "id,shop,$columns,weekdays" > mall/bookings.csv
-  for i in {0..29}; do echo "B$i,p$i,b$i.mp4,5,3,all,$year,"; done >> mall/bookings.csv
-  cat >> mall/bookings.csv
+write_mall() {
+  local i
+  {
+    for i in {0..29}; do echo "B$i,p$i,b$i.mp4,5,3,all,$year,"; done
+    cat
+  } | write_sheet bookings weekdays
+  for ((i = 0; i < $1; i++)); do echo "s$i,z$((i % 12)),600"; done | write_sheet screens
+  for i in {0..29}; do echo "p$i,c$((i % 10))"; done | write_sheet shops
+  write_sheet notices <<< N1,n.png,10,4,all,2999-01-01,,yes
+  write_clips n.png w.mp4 b{0..29}.mp4
 }
 
-# Runs the command $1, which prints to a file of that name, and gives its time.
+# Runs the command $1, keeps what it prints in a file of that name, and gives its time.
 milliseconds_for() {
-  TIMEFORMAT=%3U
-  { time "$PROGRAM" "$1" mall --date 2999-01-01 > "$1"; } 2> spent || { cat spent >&2; exit 1; }
+  local TIMEFORMAT=%3U
+  { time expect_exit 0 "$PROGRAM" "$1" mall --date 2999-01-01 2>&3; } 3>&2 2> spent
+  mv out "$1"
   echo $((10#$(tr -cd 0-9 < spent)))
 }
 
@@ -39,7 +39,7 @@ expect_quick_outlook() {
 # The year's day $1, counting from 1.
 day() { date -ud "2998-12-31 + $1 days" +%F; }
 
-make_mall 3 <<< "W,p0,w.mp4,15,2,z0,$year,sat;sun"
+write_mall 3 <<< "W,p0,w.mp4,15,2,z0,$year,sat;sun"
 expect_quick_outlook 'one weekend booking'
 
 # The stretch from day $1 to $2 places $3 bookings, and leaves $4 s on s0. The other loops are $5.
@@ -62,18 +62,19 @@ stretch() {
   printf '\nPlaced 31 of 31 bookings in full from 2999-01-01 to 2999-12-31.\n'
 } | diff - outlook
 
-# However the rows change, a stretch only costs the loops that are new. REVIEWS.md has SCREENS=60.
+# However the rows change, a stretch only costs the loops that are new. Twelve screens keep this
+# script short. To time a large mall, run it with SCREENS=60.
 screens=${SCREENS:-12}
 
-make_mall "$screens" < <(for week in {1..50}; do
+write_mall "$screens" < <(for week in {1..50}; do
   echo "W$week,p0,w.mp4,15,2,z$((week % 12)),$(day $((week * 7))),$(day $((week * 7 + 6))),"
 done)
 expect_quick_outlook '50 one-week bookings'
 
-make_mall "$screens" < <(for weekday in mon tue wed thu fri sat sun; do
+write_mall "$screens" < <(for weekday in mon tue wed thu fri sat sun; do
   echo "$weekday,p0,w.mp4,15,2,z0;z1;z2,$year,$weekday"
 done)
 expect_quick_outlook 'a booking for each weekday'
 
-make_mall "$screens" <<< "W,p0,w.mp4,15,2,all,$year,sat;sun"
+write_mall "$screens" <<< "W,p0,w.mp4,15,2,all,$year,sat;sun"
 expect_quick_outlook 'weekends on every screen'
