@@ -2,7 +2,7 @@
 // counting and ordering, so that they can catch its mistakes.
 import time { Date }
 import ./mall { Item, Mall, Screen }
-import ./rules { are_rivals, has_its_plays, is_current, is_in_zone, keeps_rivals_apart }
+import ./rules { are_rivals, has_its_plays, is_due, is_in_zone, keeps_rivals_apart }
 
 // One screen's files, in the order in which it plays them.
 pub data Loop { screen: Screen, plays: List<Item> }
@@ -33,7 +33,7 @@ pub spec fn Loop.is_sound(self, items: [Item], day: Date, left_out: Set<Text>) -
 }
 
 pub spec fn is_owed(item: Item, screen: Screen, day: Date, left_out: Set<Text>) -> Bool {
-  is_current(item, day) and is_in_zone(item, screen) and not left_out.has(item.id)
+  is_due(item, day) and is_in_zone(item, screen) and not left_out.has(item.id)
 }
 
 // `left_out` has the ids of the items that the manager is told weren't placed.
@@ -51,14 +51,14 @@ pub fn keeps_rules(mall: Mall, day: Date, loops: [Loop], left_out: Set<Text>) ->
   loops.map(made => made.screen) == mall.screens
     and loops.all(made => made.length() <= made.screen.limit)
     and loops.all(made => made.separates_competitors())
-    and loops.all(made => made.plays.all(play => is_due(play, made.screen, day, left_out)))
+    and loops.all(made => made.plays.all(play => should_play(play, made.screen, day, left_out)))
     and loops.all(made => made.plays.all(play => mall.items.has(play)))
     and loops.all(made => made.keeps_promises(mall.items, day, left_out))
     and mall.items.all(item => item.kind is not :required_notice or not left_out.has(item.id))
 }
 
-fn is_due(item: Item, screen: Screen, day: Date, left_out: Set<Text>) -> Bool {
-  item.runs_on(day) and item.is_for(screen) and not left_out.has(item.id)
+fn should_play(item: Item, screen: Screen, day: Date, left_out: Set<Text>) -> Bool {
+  item.is_due_on(day) and item.is_for(screen) and not left_out.has(item.id)
 }
 
 fn Loop.keeps_promises(self, items: [Item], day: Date, left_out: Set<Text>) -> Bool {
@@ -67,7 +67,7 @@ fn Loop.keeps_promises(self, items: [Item], day: Date, left_out: Set<Text>) -> B
   }
 
   items.all(item => {
-    not is_due(item, @screen, day, left_out)
+    not should_play(item, @screen, day, left_out)
       or is_right_count(item, @plays.count(play => play == item))
   })
 }

@@ -2,7 +2,7 @@
 // nothing of stretches until it prints them, and shares no code with the real one.
 import server/scenarios { CommandResult }
 import ./mall { Item, Mall, Screen }
-import ./samples { is_due, january }
+import ./samples { is_due_in_january, january }
 
 // What `preview` said of a day in January, with every clip there.
 pub data Preview { day: Int, said: CommandResult }
@@ -30,7 +30,7 @@ fn Preview.plays(self, on: Screen, mall: Mall) -> List<Item> {
   })
 }
 
-fn Preview.needs(self, item: Item) -> Bool { is_due(item, @day) }
+fn Preview.needs(self, item: Item) -> Bool { is_due_in_january(item, @day) }
 
 fn Preview.places(self, booking: Item) -> Bool {
   @has_loops()

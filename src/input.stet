@@ -134,7 +134,7 @@ fn Draft.add_item(edit self, row: Row, kind: Kind) {
   }
 
   if not item.spans(item.first_day) { fail row.mistake("until", "is before from") }
-  if item.first_run_from(item.first_day) is none {
+  if item.first_due_from(item.first_day) is none {
     fail row.mistake("weekdays", "leaves no day between from and until")
   }
 

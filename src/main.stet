@@ -53,7 +53,7 @@ fn today_in_tokyo() -> Date { time.date(Clock.now() + 9h) }
 
 fn make_plan(folder: Path, day: Date) -> Plan {
   mall = source.read_mall(folder, day)
-  Plan(mall, day, source.usable_clips(folder, mall.items.filter(item => item.runs_on(day))))
+  Plan(mall, day, source.usable_clips(folder, mall.items.filter(item => item.is_due_on(day))))
 }
 
 fn show(plan: Plan) -> Exit {

@@ -144,7 +144,7 @@ pub fn folder_of(mall: Mall) -> MallFolder {
 // Its rows often share a clip, and a long drill may leave it with no loops for a few days.
 pub fn changing_mall(edit rng: random.Rng) -> Mall {
   drawn = random_mall(edit rng)
-  var items = drawn.items.filter(item => item.runs_on(item.first_day))
+  var items = drawn.items.filter(item => item.is_due_on(item.first_day))
   start = 8 + rng.below(12)
   if rng.chance(0.5) {
     items.push(during(start, start + rng.below(3), required("Drill", 1, 50)))

@@ -36,8 +36,8 @@ pub fn Item.shop(self) -> read Shop? {
 // Whether the day is between its dates, whatever the weekday.
 pub fn Item.spans(self, day: Date) -> Bool { @first_day <= day and day <= (@last_day else day) }
 
-pub fn Item.runs_on(self, day: Date) -> Bool {
-  // Nothing runs early or after it has expired.
+pub fn Item.is_due_on(self, day: Date) -> Bool {
+  // Nothing is due early or after it has expired.
   claim if day < @first_day { not result }
   claim if @last_day is some(last) and last < day { not result }
 
@@ -50,11 +50,11 @@ pub fn Item.runs_on(self, day: Date) -> Bool {
   @spans(day) and @weekdays.has(day)
 }
 
-// Returns the first day on which it runs, from `day` on.
-pub fn Item.first_run_from(self, day: Date) -> Date? {
-  claim if result is some(first) { day <= first and @runs_on(first) }
+// Returns the first day on which it's due, from `day` on.
+pub fn Item.first_due_from(self, day: Date) -> Date? {
+  claim if result is some(first) { day <= first and @is_due_on(first) }
   claim every later: Date {
-    if day <= later and @runs_on(later) { result is some(first) and first <= later }
+    if day <= later and @is_due_on(later) { result is some(first) and first <= later }
   }
 
   start = max(day, @first_day)
@@ -68,21 +68,21 @@ pub fn Mall.last_booked_day(self) -> Date? {
   @items.filter_map(item => if item.kind is :booking(_) { item.last_day } else { none }).max()
 }
 
-// Returns the first day after `day` on which different rows run.
+// Returns the first day after `day` on which different rows are due.
 pub fn Mall.next_change(self, day: Date) -> Date? {
   claim if result is some(next) { day < next }
   claim never panics
 
   // The manager is never sent to replace the loops on a day when the same rows are due.
   claim if result is some(next) {
-    any item in @items { item.runs_on(next) != item.runs_on(day) }
+    any item in @items { item.is_due_on(next) != item.is_due_on(day) }
   }
 
   // No change is passed over.
   claim every item in @items {
     every later: Date {
       if day <= later and not (result is some(next) and next <= later) {
-        item.runs_on(later) == item.runs_on(day)
+        item.is_due_on(later) == item.is_due_on(day)
       }
     }
   }
@@ -91,10 +91,10 @@ pub fn Mall.next_change(self, day: Date) -> Date? {
 }
 
 fn Item.next_change(self, day: Date) -> Date? {
-  claim if result is some(next) { day < next and @runs_on(next) != @runs_on(day) }
+  claim if result is some(next) { day < next and @is_due_on(next) != @is_due_on(day) }
   claim every later: Date {
     if day <= later and not (result is some(next) and next <= later) {
-      @runs_on(later) == @runs_on(day)
+      @is_due_on(later) == @is_due_on(day)
     }
   }
 
@@ -102,7 +102,7 @@ fn Item.next_change(self, day: Date) -> Date? {
   if @last_day is some(until) and (until < day or until < @first_day) { return none }
   if day < @first_day and @weekdays == every_day { return @first_day }
 
-  if not @runs_on(day) { return @first_run_from(day) }
+  if not @is_due_on(day) { return @first_due_from(day) }
   if @weekdays.next_change(day) is some(day_off) and @spans(day_off) { return day_off }
   last = try @last_day
   last.plus_days(1)

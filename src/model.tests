@@ -1,9 +1,9 @@
 // A slow model of planning for 15 January, from README.md and NOTES.md. It searches every order of
 // a loop where the planner counts, and shares no code with it.
 import ./mall { Item, Screen, Shop }
-import ./samples { has_safe_order, ids, is_due }
+import ./samples { has_safe_order, ids, is_due_in_january }
 
-pub fn is_live(item: Item) -> Bool { is_due(item, 15) }
+pub fn due_items(items: [Item]) -> List<Item> { items.filter(item => is_due_in_january(item, 15)) }
 
 // What each screen plays, in alphabetical order. The required notices have to fit.
 pub fn contents(screens: [Screen], items: [Item]) -> List<Text> {

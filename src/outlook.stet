@@ -8,7 +8,7 @@ import ./mall { Item, Mall }
 import ./period { Period }
 import ./plan { PlainPlan, Plan, plain_plan }
 import ./recent_loops { RecentLoops }
-import ./rules { have_own_ids, is_current }
+import ./rules { have_own_ids, is_due }
 
 pub data Outlook {
   range: Period,
@@ -146,10 +146,10 @@ fn plan_with_every_clip(mall: Mall, day: Date, recent: RecentLoops) -> Plan {
 }
 
 fn rows_on(mall: Mall, day: Date) -> List<Item> {
-  claim result == mall.items.filter(item => is_current(item, day))
+  claim result == mall.items.filter(item => is_due(item, day))
   claim if have_own_ids(mall.items) { have_own_ids(result) }
 
-  mall.items.filter(item => item.runs_on(day))
+  mall.items.filter(item => item.is_due_on(day))
 }
 
 fn summarize(plan: Plan, previous: [Loop]) -> Summary {
@@ -204,14 +204,14 @@ fn Stretch.places(self, booking: Item) -> Bool {
 fn tally(booking: Item, stretches: [Stretch]) -> Tally {
   // A booking that misses a day is never called placed in full, and any other is.
   claim result.is_placed_in_full() == every stretch in stretches {
-    if is_current(booking, stretch.days.first) { stretch.places(booking) }
+    if is_due(booking, stretch.days.first) { stretch.places(booking) }
   }
 
   var days = 0, days_placed = 0, dropped_on: Date? = none
   for stretch in stretches {
     invariant days_placed <= days
 
-    if not booking.runs_on(stretch.days.first) { continue }
+    if not booking.is_due_on(stretch.days.first) { continue }
     days += stretch.days.count()
     if stretch.places(booking) {
       days_placed += stretch.days.count()

@@ -1,5 +1,5 @@
 import ./mall { Item, Screen }
-import ./samples { booking, during, is_due, january, optional, required, screen, weekly }
+import ./samples { booking, during, is_due_in_january, january, optional, required, screen, weekly }
 import ./weekdays { Weekdays }
 
 fn for_january(screens: [Screen], items: [Item]) -> Outlook {
@@ -93,7 +93,7 @@ test "whichever days a booking loses, it's dropped on the first that follows one
   is_taken: [Bool; 31],
 ) {
   row = Item { ..booking("B", none), weekdays: Weekdays { included: week } }
-  due = List.filled_by(31, at => at + 1).filter(day => is_due(row, day))
+  due = List.filled_by(31, at => at + 1).filter(day => is_due_in_january(row, day))
   if due.is_empty() { return }
 
   var higher = List<Item>()

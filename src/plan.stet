@@ -11,8 +11,7 @@ import ./lineup { Lineup }
 import ./mall { Item, Mall, Screen }
 import ./recent_loops { RecentLoops }
 import ./rules {
-  has_its_plays, have_own_ids, is_current, is_in_zone, is_part_of, keeps_rivals_apart,
-  part_has_own_ids,
+  has_its_plays, have_own_ids, is_due, is_in_zone, is_part_of, keeps_rivals_apart, part_has_own_ids,
 }
 
 pub type Plan {
@@ -32,15 +31,15 @@ pub type Plan {
   claim every made in @loops {
     every play in made.plays {
       @mall.items.has(play)
-        and is_current(play, @day)
+        and is_due(play, @day)
         and is_in_zone(play, made.screen)
         and not is_listed(play.id, @unplaced)
     }
   }
-  // Whatever is current gets its plays on every screen of its zones, or the manager is told.
+  // Whatever is due gets its plays on every screen of its zones, or the manager is told.
   claim every made in @loops {
     every item in @mall.items {
-      if is_current(item, @day) and is_in_zone(item, made.screen) {
+      if is_due(item, @day) and is_in_zone(item, made.screen) {
         has_its_plays(item, made.plays) or is_listed(item.id, @unplaced)
       }
     }
@@ -75,7 +74,7 @@ pub fn Plan.new(
   claim if succeeds { result.mall == mall and result.day == day }
 
   // Only a required notice stops it, by having no clip or by not fitting.
-  spec today = mall.items.filter(item => is_current(item, day))
+  spec today = mall.items.filter(item => is_due(item, day))
   claim if fails {
     (any item in today { item.kind is :required_notice and not clips.has(item.clip) })
       or any screen in mall.screens { required_time(today, screen) > screen.limit }
@@ -99,10 +98,10 @@ pub fn Plan.new(
   claim never panics
 
   var ready = List<Item>(), unplaced = List<Unplaced>()
-  current = mall.items.filter(each => each.runs_on(day))
-  for at, item in current {
-    invariant ready == current[..at].filter(each => clips.has(each.clip))
-    invariant items_of(unplaced) == current[..at].filter(each => not clips.has(each.clip))
+  due = mall.items.filter(each => each.is_due_on(day))
+  for at, item in due {
+    invariant ready == due[..at].filter(each => clips.has(each.clip))
+    invariant items_of(unplaced) == due[..at].filter(each => not clips.has(each.clip))
     invariant every each in unplaced {
       each.item.kind is not :required_notice and each.obstacle is :no_clip
     }
@@ -116,7 +115,7 @@ pub fn Plan.new(
     }
   }
 
-  prove current == today
+  prove due == today
   prove if has_every_clip { ready == today and unplaced.is_empty() }
   proof ready_is_part_of_today(mall, day, clips)
   var lineups = admit_notices(mall.screens, ready)

@@ -142,11 +142,11 @@ test "bookings that get a second try keep their order" {
 }
 
 fn compare_with_model(mall: Mall, lost_clip: Str) {
-  live = mall.items.filter(item => model.is_live(item))
-  ready = live.filter(item => item.clip != lost_clip)
+  due = model.due_items(mall.items)
+  ready = due.filter(item => item.clip != lost_clip)
   spare = ready.filter(item => item.kind is :optional_notice)
   firm = ready.filter(item => item.kind is not :optional_notice)
-  notices = live.filter(item => item.kind is :required_notice)
+  notices = due.filter(item => item.kind is :required_notice)
   plan = planned(mall.screens, mall.items, lost_clip) catch refusal {
     at = notices.find(refusal.item) else panic("only a required notice stops the run")
     expect is_true(refusal, mall.screens, notices[..at], [], lost_clip)
@@ -157,7 +157,7 @@ fn compare_with_model(mall: Mall, lost_clip: Str) {
   left_out = plan.unplaced.map(each => each.item)
   accepted = firm.filter(item => not left_out.has(item))
   expect ids(left_out.sorted_by(item => item.id)) == ids(
-    live.filter(item => not accepted.has(item) and not spare.has(item)).sorted_by(item => item.id)
+    due.filter(item => not accepted.has(item) and not spare.has(item)).sorted_by(item => item.id)
   )
   for refusal in plan.unplaced {
     expect is_true(refusal, mall.screens, accepted, spare, lost_clip)

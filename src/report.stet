@@ -57,7 +57,7 @@ fn remarks(plan: Plan, made: Loop) -> List<Text> {
   }
 
   for item in plan.mall.items {
-    if item.kind is :optional_notice and item.runs_on(plan.day) and item.is_for(made.screen) {
+    if item.kind is :optional_notice and item.is_due_on(plan.day) and item.is_for(made.screen) {
       count = made.plays.count(play => play.id == item.id)
       if count < item.plays {
         found.push(
@@ -71,7 +71,7 @@ fn remarks(plan: Plan, made: Loop) -> List<Text> {
 }
 
 fn summary(plan: Plan) -> Text {
-  booked = plan.mall.items.count(item => item.kind is :booking(_) and item.runs_on(plan.day))
+  booked = plan.mall.items.count(item => item.kind is :booking(_) and item.is_due_on(plan.day))
   refused = plan.unplaced.count(each => each.item.kind is :booking(_))
   var text =
     "Placed {booked - refused} of {booked.with_noun("booking", "bookings")} for {plan.day}.\n"

@@ -18,8 +18,9 @@ pub spec fn keeps_rivals_apart(plays: [Item]) -> Bool {
     and (plays.size == 0 or not are_rivals(plays[plays.size - 1], plays[0]))
 }
 
-// It has started, hasn't expired, and is for that day of the week.
-pub spec fn is_current(item: Item, day: Date) -> Bool {
+// It has started, hasn't expired, and is for that day of the week. `Item.is_due_on` is the code
+// that has to agree with this.
+pub spec fn is_due(item: Item, day: Date) -> Bool {
   item.first_day <= day
     and not (item.last_day is some(last) and last < day)
     and item.weekdays.included[day.weekday() - 1]

@@ -99,14 +99,14 @@ pub fn with_days_off(edit rng: random.Rng, take mall: Mall) -> Mall {
   for edit row in mall.items {
     week = List.filled_by(7, _ => if rng.chance(0.5) { "x" } else { "-" }).join("")
     changed = weekly(week, row)
-    if rng.chance(0.5) and any day in 1..=31 { is_due(changed, day) } { row = changed }
+    if rng.chance(0.5) and any day in 1..=31 { is_due_in_january(changed, day) } { row = changed }
   }
 
   mall
 }
 
 // Whether a row is due on a day in January. The models use this, and not the real calendar.
-pub fn is_due(row: Item, day: Int) -> Bool {
+pub fn is_due_in_january(row: Item, day: Int) -> Bool {
   row.first_day.day <= day <= (row.last_day?.day else 31) and row.weekdays.included[(day + 3) % 7]
 }
 

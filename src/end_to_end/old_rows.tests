@@ -85,7 +85,7 @@ test "rows that are over never change the loops, the preview or the exit code" (
     with scenarios {
   var rng = random.new(seed)
   drawn = random_mall(edit rng)
-  items = drawn.items.filter(item => item.runs_on(january(15)) or item.runs_on(january(16)))
+  items = drawn.items.filter(item => item.is_due_on(january(15)) or item.is_due_on(january(16)))
   folder = folder_of(Mall { ..drawn, items })
   notices = with_over_rows(edit rng, folder.notices, items)
   bookings = with_over_rows(edit rng, folder.bookings, items)

@@ -160,20 +160,20 @@ fn prepare_and_compare(mall: Mall) {
   result = run_command("prepare mall out")
   expect result.exit_code == previewed.exit_code and result.stdout.starts_with(previewed.stdout)
 
-  live = mall.items.filter(item => model.is_live(item))
-  if not model.can_show(mall.screens, live.filter(item => item.kind is :required_notice), []) {
+  due = model.due_items(mall.items)
+  if not model.can_show(mall.screens, due.filter(item => item.kind is :required_notice), []) {
     expect result.exit_code == 2 and files_in("out/screens") == before
     return
   }
 
   loops = mall.screens.map(on => played_from("out/screens/{on.name}", mall.items))
   expect loops.map(plays => ids(plays.sorted_by(play => play.id)))
-    == model.contents(mall.screens, live)
+    == model.contents(mall.screens, due)
   expect loops.all(plays => not has_rivals_together(plays))
   expect files_in("out/screens") == listed_files(previewed.stdout).sorted()
 
   is_any_refused =
-    live.any(item => item.kind is :booking(_) and not loops.any(plays => plays.has(item)))
+    due.any(item => item.kind is :booking(_) and not loops.any(plays => plays.has(item)))
   expect result.exit_code == if is_any_refused { 1 } else { 0 }
 }
 
@@ -186,7 +186,7 @@ test "a drawn mall's folders match the model and the preview" (seed: Int) with s
       drawn = random_mall(edit rng)
 
       // A row that ends before it starts would stop the run, as input.tests shows.
-      items = drawn.items.filter(item => item.runs_on(item.first_day))
+      items = drawn.items.filter(item => item.is_due_on(item.first_day))
       mall = Mall { ..drawn, items }
       prepare_and_compare(if has_days_off { with_days_off(edit rng, mall) } else { mall })
     }

@@ -11,7 +11,7 @@ spec data Stages {
 }
 
 proof fn ready_is_part_of_today(mall: Mall, day: Date, clips: Set<Text>) {
-  spec today = mall.items.filter(item => is_current(item, day))
+  spec today = mall.items.filter(item => is_due(item, day))
   spec ready = today.filter(each => clips.has(each.clip))
 
   require have_own_ids(mall.items)
@@ -64,11 +64,11 @@ proof fn audit_passes(mall: Mall, day: Date, stages: Stages, loops: [Loop], left
   }
 }
 
-// Each current item is either ready or without its clip.
+// Each item that's due is either ready or without its clip.
 spec fn is_split(items: [Item], day: Date, ready: [Item], without_clips: [Item]) -> Bool {
   every item: Item {
     ready.count_of(item) + without_clips.count_of(item)
-      == if is_current(item, day) { items.count_of(item) } else { 0 }
+      == if is_due(item, day) { items.count_of(item) } else { 0 }
   }
 }
 
