@@ -3,32 +3,17 @@
 import time { Date }
 import ./mall { Item, Mall, Screen }
 import ./rules { are_rivals, has_its_plays, is_due, is_in_zone, keeps_rivals_apart }
-
-// One screen's files, in the order in which it plays them.
-pub data Loop { screen: Screen, plays: List<Item> }
-
-pub spec fn Loop.can_be_measured(self) -> Bool {
-  @plays.sum(play => play.length) <= Int.max_value()
-}
-
-pub fn Loop.length(self) -> Int {
-  proved require @can_be_measured()
-  claim never panics
-
-  prove every at in 0..=@plays.size {
-    0 <= @plays[..at].sum(play => play.length) <= Int.max_value()
-  }
-
-  @plays.sum(play => play.length)
-}
+import ./screen_loop { Loop }
 
 // What the audit has to find of each loop.
-pub spec fn Loop.is_sound(self, items: [Item], day: Date, left_out: Set<Text>) -> Bool {
-  @plays.sum(play => play.length) <= @screen.limit
-    and keeps_rivals_apart(@plays)
-    and (every play in @plays { items.has(play) and is_owed(play, @screen, day, left_out) })
+pub spec fn is_sound(made: Loop, items: [Item], day: Date, left_out: Set<Text>) -> Bool {
+  made.plays.sum(play => play.length) <= made.screen.limit
+    and keeps_rivals_apart(made.plays)
+    and (every play in made.plays {
+      items.has(play) and is_owed(play, made.screen, day, left_out)
+    })
     and (every item in items {
-      if is_owed(item, @screen, day, left_out) { has_its_plays(item, @plays) }
+      if is_owed(item, made.screen, day, left_out) { has_its_plays(item, made.plays) }
     })
 }
 
@@ -43,17 +28,17 @@ pub fn keeps_rules(mall: Mall, day: Date, loops: [Loop], left_out: Set<Text>) ->
   // It lets no bad loop through, and stops no good one.
   claim result
     == (loops.map(made => made.screen) == mall.screens
-      and (every made in loops { made.is_sound(mall.items, day, left_out) })
+      and (every made in loops { is_sound(made, mall.items, day, left_out) })
       and (every item in mall.items {
         if left_out.has(item.id) { item.kind is not :required_notice }
       }))
 
   loops.map(made => made.screen) == mall.screens
     and loops.all(made => made.length() <= made.screen.limit)
-    and loops.all(made => made.separates_competitors())
+    and loops.all(made => separates_competitors(made))
     and loops.all(made => made.plays.all(play => should_play(play, made.screen, day, left_out)))
     and loops.all(made => made.plays.all(play => mall.items.has(play)))
-    and loops.all(made => made.keeps_promises(mall.items, day, left_out))
+    and loops.all(made => keeps_promises(made, mall.items, day, left_out))
     and mall.items.all(item => item.kind is not :required_notice or not left_out.has(item.id))
 }
 
@@ -61,14 +46,14 @@ fn should_play(item: Item, screen: Screen, day: Date, left_out: Set<Text>) -> Bo
   item.is_due_on(day) and item.is_for(screen) and not left_out.has(item.id)
 }
 
-fn Loop.keeps_promises(self, items: [Item], day: Date, left_out: Set<Text>) -> Bool {
+fn keeps_promises(made: Loop, items: [Item], day: Date, left_out: Set<Text>) -> Bool {
   claim result == every item in items {
-    if is_owed(item, @screen, day, left_out) { has_its_plays(item, @plays) }
+    if is_owed(item, made.screen, day, left_out) { has_its_plays(item, made.plays) }
   }
 
   items.all(item => {
-    not should_play(item, @screen, day, left_out)
-      or is_right_count(item, @plays.count(play => play == item))
+    not should_play(item, made.screen, day, left_out)
+      or is_right_count(item, made.plays.count(play => play == item))
   })
 }
 
@@ -76,10 +61,12 @@ fn is_right_count(item: Item, count: Int) -> Bool {
   if item.kind is :optional_notice { count <= item.plays } else { count == item.plays }
 }
 
-fn Loop.separates_competitors(self) -> Bool {
-  claim result == keeps_rivals_apart(@plays)
+fn separates_competitors(made: Loop) -> Bool {
+  claim result == keeps_rivals_apart(made.plays)
 
-  every at in 0..@plays.size { not compete(@plays[at], @plays[(at + 1) % @plays.size]) }
+  every at in 0..made.plays.size {
+    not compete(made.plays[at], made.plays[(at + 1) % made.plays.size])
+  }
 }
 
 fn compete(a: Item, b: Item) -> Bool {

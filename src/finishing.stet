@@ -1,7 +1,7 @@
 // Turns a screen's lineup into its loop.
-import ./audit { Loop }
 import ./lineup { Lineup }
 import ./rules { keeps_rivals_apart }
+import ./screen_loop { Loop }
 import ./spacing { arrange }
 
 pub fn finish(lineup: Lineup) -> Loop {

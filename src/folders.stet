@@ -2,10 +2,10 @@
 // to one side and swapped in whole, so nothing of the old loops can stay behind in them.
 import file_details
 import io
-import ./audit { Loop }
 import ./input { Invalid }
 import ./numbering { file_name }
 import ./plan { Plan }
+import ./screen_loop { Loop }
 import ./source { clip_path, usable_version }
 
 // The folder for work in progress. It also marks OUT as ours to change.

@@ -1,5 +1,5 @@
 // The names of the copies in a screen's folder.
-import ./audit { Loop }
+import ./screen_loop { Loop }
 
 // The most that a disk allows in one name.
 pub const max_name_bytes = 255

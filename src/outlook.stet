@@ -3,12 +3,12 @@ part proofs/outlook
 
 import time { Date }
 import ./admission { Unplaced }
-import ./audit { Loop }
 import ./mall { Item, Mall }
 import ./period { Period }
 import ./plan { PlainPlan, Plan, plain_plan }
 import ./recent_loops { RecentLoops }
 import ./rules { have_own_ids, is_due }
+import ./screen_loop { Loop }
 
 pub data Outlook {
   range: Period,

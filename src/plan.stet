@@ -5,7 +5,7 @@ import time { Date }
 import ./admission {
   Unplaced, admit_bookings, admit_notices, has_just_notices, have_taken, items_of, required_time,
 }
-import ./audit { Loop, is_owed, keeps_rules }
+import ./audit { is_owed, is_sound, keeps_rules }
 import ./finishing { finish, is_finished_as, is_loop_of }
 import ./lineup { Lineup }
 import ./mall { Item, Mall, Screen }
@@ -13,6 +13,7 @@ import ./recent_loops { RecentLoops }
 import ./rules {
   has_its_plays, have_own_ids, is_due, is_in_zone, is_part_of, keeps_rivals_apart, part_has_own_ids,
 }
+import ./screen_loop { Loop }
 
 pub type Plan {
   pub readonly mall: Mall,

@@ -1,8 +1,8 @@
 // The outlook's memory of loops. Finding a loop's order is most of the work of planning, and a
 // screen's lineup is often one that it had on an earlier day.
-import ./audit { Loop }
 import ./finishing { finish, is_finished_as }
 import ./lineup { Lineup }
+import ./screen_loop { Loop }
 
 type KnownLoop { lineup: Lineup, made: Loop }
   claim is_finished_as(@lineup, @made)

@@ -1,11 +1,11 @@
 // The preview: a plan as the manager reads it.
 import unicode
 import ./admission { Unplaced }
-import ./audit { Loop }
 import ./mall { Item }
 import ./numbering { file_name }
 import ./plan { Plan }
 import ./row { Seconds }
+import ./screen_loop { Loop }
 
 pub fn preview(plan: Plan) -> Text {
   var sections = plan.loops.map(made => describe_loop(plan, made))

@@ -40,7 +40,7 @@ proof fn audit_passes(mall: Mall, day: Date, stages: Stages, loops: [Loop], left
   require every id: Text { left_out.has(id) == is_listed(id, unplaced) }
 
   claim loops.map(made => made.screen) == mall.screens
-  claim every made in loops { made.is_sound(mall.items, day, left_out) }
+  claim every made in loops { is_sound(made, mall.items, day, left_out) }
   claim every item in mall.items {
     if left_out.has(item.id) { item.kind is not :required_notice }
   }
@@ -50,7 +50,7 @@ proof fn audit_passes(mall: Mall, day: Date, stages: Stages, loops: [Loop], left
   }
 
   prove every item in mall.items { left_out.has(item.id) == (without_clips + refused).has(item) }
-  prove every at, made in loops { made.is_sound(mall.items, day, left_out) } by {
+  prove every at, made in loops { is_sound(made, mall.items, day, left_out) } by {
     planned_loop_is_sound(
       made,
       lineups[at],
@@ -99,7 +99,7 @@ proof fn planned_loop_is_sound(
   require is_planned(lineup, ready, refused), lineup.is_played_by(made.plays)
   require made.screen == lineup.screen, keeps_rivals_apart(made.plays)
   require made.plays.sum(play => play.length) <= made.screen.limit
-  claim made.is_sound(items, day, left_out)
+  claim is_sound(made, items, day, left_out)
 
   prove every play in made.plays {
     items.has(play) and is_owed(play, made.screen, day, left_out)
