@@ -44,7 +44,9 @@ Range is cli.Cli { date as "--date YYYY-MM-DD", until as "--until YYYY-MM-DD" }
 table Exit      | code: u8 {
   all_placed    | 0
   some_unplaced | 1
+  missing_clips | 1
   bad_input     | 2
+  no_loops      | 2
   write_failed  | 3
 }
 
@@ -104,8 +106,9 @@ fn look_ahead(folder: Path, first: Date, until: Date?) -> Exit {
   range = Period { first, last: until else mall.last_booked_day() else first }
   ahead = Outlook(mall, range, source.usable_clips(folder, range.rows_as_needed(mall)))
   Console.print(outlook_report.describe(ahead).trim_end())
-  if not ahead.always_has_loops() { return :bad_input }
-  if ahead.lacks_nothing() { :all_placed } else { :some_unplaced }
+  if not ahead.always_has_loops() { return :no_loops }
+  if not ahead.places_all_in_full() { return :some_unplaced }
+  if ahead.missing_clips.is_empty() { :all_placed } else { :missing_clips }
 }
 
 fn run(command: Command) -> Exit {
@@ -130,7 +133,7 @@ fn main() -> u8 {
   exit = run(options.command) catch failure {
     match failure {
       Invalid(invalid) => complain(:bad_input, invalid.problems)
-      Unplaced(notice) => complain(:bad_input, [report.explain(notice)])
+      Unplaced(notice) => complain(:no_loops, [report.explain(notice)])
       io.Error(e) => complain(:bad_input, [e.unquoted()])
     }
   }

@@ -79,9 +79,7 @@ pub fn Outlook.always_has_loops(self) -> Bool {
   @stretches.all(stretch => stretch.outcome is :planned(_))
 }
 
-pub fn Outlook.lacks_nothing(self) -> Bool {
-  @bookings.all(each => each.is_placed_in_full()) and @missing_clips.is_empty()
-}
+pub fn Outlook.places_all_in_full(self) -> Bool { @bookings.all(each => each.is_placed_in_full()) }
 
 fn plan_stretches(mall: Mall, range: Period) -> List<Stretch> {
   proved require have_own_ids(mall.items)
@@ -208,16 +206,16 @@ fn tally(booking: Item, stretches: [Stretch]) -> Tally {
   }
 
   var days = 0, days_placed = 0, dropped_on: Date? = none
+  var was_placed = false  // This is of its previous due day, so days off leave it alone.
   for stretch in stretches {
     invariant days_placed <= days
 
     if not booking.is_due_on(stretch.days.first) { continue }
     days += stretch.days.count()
-    if stretch.places(booking) {
-      days_placed += stretch.days.count()
-    } else if dropped_on is none and days_placed > 0 {
-      dropped_on = stretch.days.first
-    }
+    is_placed = stretch.places(booking)
+    if is_placed { days_placed += stretch.days.count() }
+    if was_placed and not is_placed and dropped_on is none { dropped_on = stretch.days.first }
+    was_placed = is_placed
   }
 
   Tally { booking, days, days_placed, dropped_on }
