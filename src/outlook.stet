@@ -206,7 +206,7 @@ fn tally(booking: Item, stretches: [Stretch]) -> Tally {
   }
 
   var days = 0, days_placed = 0, dropped_on: Date? = none
-  var was_placed = false  // This is of its previous due day, so days off leave it alone.
+  var was_placed = false  // Whether it was placed on its previous due day.
   for stretch in stretches {
     invariant days_placed <= days
 
