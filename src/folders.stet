@@ -1,15 +1,41 @@
 // Replaces OUT/screens with a folder of numbered copies for each screen. The new folders are built
 // to one side and swapped in whole, so nothing of the old loops can stay behind in them.
-import file_details
+// safeguards.stet says what keeps the manager's own files safe.
 import io
 import ./input { Invalid }
 import ./numbering { file_name }
 import ./plan { Plan }
+import ./safeguards { work_name }
 import ./screen_loop { Loop }
 import ./source { clip_path, usable_version }
 
-// The folder for work in progress. It also marks OUT as ours to change.
-const work_name = ".signloop"
+// Waits for any other run, and refuses a folder in which the manager's own files could be lost.
+pub fn take_over(out: Path, mall: Path) -> io.Lock {
+  claim never uses files except [files.read, io.make_folders, io.lock]
+  claim if succeeds { io.is_within(mall, out) returned false }
+  claim if succeeds { safeguards.refuse_links_out_of_clips(mall) returned _ }
+  claim if succeeds {
+    any io.list_names(folder) returned names {
+      folder == out and (names.is_empty() or names.has(work_name))
+    }
+  }
+
+  // A path that can't be followed is a fault of the input, and not of the writing.
+  {
+    safeguards.refuse_mall_inside_out(mall, out)
+    safeguards.refuse_out_inside_clips(mall, out)
+  } catch io.Error(e) {
+    fail Invalid { problems: [e.unquoted()] }
+  }
+
+  io.make_folders(out)
+  lock = io.lock("{out}/")
+  safeguards.refuse_someone_elses_folder(out)
+  safeguards.refuse_linked_work_folder(out)
+  safeguards.refuse_links_out_of_clips(mall)
+  io.make_folders("{out}/{work_name}")
+  lock
+}
 
 // The caller holds the lock from `take_over`.
 pub fn replace_all(plan: Plan, mall: Path, out: Path) {
@@ -21,12 +47,9 @@ pub fn replace_all(plan: Plan, mall: Path, out: Path) {
   }
 
   claim if succeeds { install returned _ }
-  claim before install(_, _, _) { refuse_linked_clips(mall) returned _ }
+  claim before install(_, _, _) { safeguards.refuse_links_out_of_clips(mall) returned _ }
 
-  refuse_link("{out}/screens", "screens")
-  for made in plan.loops {
-    refuse_link("{out}/screens/{made.screen.name}", "screens/{made.screen.name}")
-  }
+  safeguards.refuse_linked_screen_folders(out, plan.loops)
 
   draft: Path = "{out}/{work_name}/new"
   retired: Path = "{out}/{work_name}/old"
@@ -36,8 +59,10 @@ pub fn replace_all(plan: Plan, mall: Path, out: Path) {
   {
     versions = clip_versions(plan, mall)
     copy_clips(plan, mall, draft)
-    refuse_changes(versions, mall)
-    refuse_linked_clips(mall)  // Copying can take minutes, in which a link may have been made.
+    fail_if_clips_changed(versions, mall)
+
+    // Copying can take minutes, in which a link may have been made.
+    safeguards.refuse_links_out_of_clips(mall)
   } catch e {
     // This gives back a full disk's space. If it fails too, the first failure is the one to report.
     io.remove_tree(draft) catch _ {}
@@ -48,68 +73,6 @@ pub fn replace_all(plan: Plan, mall: Path, out: Path) {
   install(draft, "{out}/screens", retired)
   io.remove_tree(draft)
   io.remove_tree(retired)
-}
-
-// Waits for any other run, and refuses a folder in which the manager's own files could be lost.
-pub fn take_over(out: Path, mall: Path) -> io.Lock {
-  claim never uses files except [files.read, io.make_folders, io.lock]
-  claim if succeeds { io.is_within(mall, out) returned false }
-  claim if succeeds { refuse_linked_clips(mall) returned _ }
-  claim if succeeds {
-    any io.list_names(folder) returned names {
-      folder == out and (names.is_empty() or names.has(work_name))
-    }
-  }
-
-  // A path that can't be followed is a fault of the input, and not of the writing.
-  refuse_overlap(mall, out) catch io.Error(e) { fail Invalid { problems: [e.unquoted()] } }
-  io.make_folders(out)
-  lock = io.lock("{out}/")
-  names = io.list_names(out)
-  if not names.is_empty() and not names.has(work_name) {
-    fail Invalid {
-      problems: ["OUT has files that signloop didn't make. Name a new or empty folder"],
-    }
-  }
-
-  refuse_link("{out}/{work_name}", work_name)
-  refuse_linked_clips(mall)
-  io.make_folders("{out}/{work_name}")
-  lock
-}
-
-fn refuse_overlap(mall: Path, out: Path) {
-  if io.is_within(mall, out) {
-    fail Invalid { problems: ["the mall's folder can't be inside OUT"] }
-  }
-
-  if source.inputs(mall).any(path => io.is_within(path, out)) {
-    fail Invalid { problems: ["the mall's sheets and clips can't be linked into OUT"] }
-  }
-
-  // A clip may be a link, but only to somewhere else in clips/.
-  if io.is_within(out, "{mall}/clips") {
-    fail Invalid { problems: ["OUT can't be inside the mall's clips"] }
-  }
-}
-
-// This goes by the folder and not by the rows, since a clip that isn't due can be lost too.
-fn refuse_linked_clips(mall: Path) {
-  claim if succeeds {
-    any source.links_out_of_clips(folder) returned names { folder == mall and names.is_empty() }
-  }
-
-  links = source.links_out_of_clips(mall) catch e { fail Invalid { problems: [e.unquoted()] } }
-  if not links.is_empty() {
-    fail Invalid { problems: links.map(name => "clips/{name} is a link that leads out of clips/") }
-  }
-}
-
-// To follow a link could clear someone's files. To replace it would leave old loops where it led.
-fn refuse_link(path: Path, name: Str) {
-  if file_details.metadata(path, follow: false)?.kind == :link {
-    fail Invalid { problems: ["OUT/{name} is a link, and has to be a real folder"] }
-  }
 }
 
 // How each clip that plays stands now. All of them were usable when the plan was made.
@@ -127,7 +90,7 @@ fn clip_versions(plan: Plan, mall: Path) -> Map<Text, io.Stat> {
 }
 
 // If a clip was written to while it was being copied, some of its copies may be old or cut short.
-fn refuse_changes(versions: Map<Text, io.Stat>, mall: Path) {
+fn fail_if_clips_changed(versions: Map<Text, io.Stat>, mall: Path) {
   for clip, version in versions {
     if usable_version(mall, clip) != version { fail io.error(clip_path(mall, clip), :changed) }
   }
