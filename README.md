@@ -89,7 +89,8 @@ time before any booking, and the others share what's left.
 
 ### 3. Prepare the folders
 `prepare MALL OUT` prints the same preview, and makes those loops in `OUT/screens`. **It replaces
-everything in `OUT/screens`,** so OUT has to be new, empty or from an earlier run.
+everything in `OUT/screens`,** so OUT has to be new, empty or from an earlier run. It refuses a day that
+has passed.
 
     $ tmp/signloop prepare example tmp/cards --date 2999-01-15 | tail -n 1
     Prepared the folders for 2 screens.
@@ -153,7 +154,8 @@ sold from 1 March. Change its row or delete it, since `prepare` takes every row 
 ## What you can rely on
 It's proved that each booking gets exactly its plays or is listed as not placed, that no loop is too
 long, that competitors never meet, and that nothing plays outside its dates or zones. Reading the
-sheets, spacing the repeats, the printed text and what ends up on the disk are only tested.
+sheets, and so finding who competes, is only tested. So are the spacing of repeats, the printed text and
+what ends up on the disk.
 [The last section](#whats-proved-checked-and-tested) has the whole list.
 
 ## The finer rules
@@ -171,8 +173,8 @@ After exit code 2, any old loops are still there. So one zone's trouble, such as
 no clip, **leaves expired clips on every screen** until it's mended.
 
 If the output can't be written, as on a full disk, a run that would have exited with 0 says so and exits
-with 101. One that would have exited with 1 still does, and says nothing. Either way, `prepare` has
-replaced the folders by then.
+with 101. One that would have exited with 1 or 2 still does, and doesn't say that its output was lost.
+If `prepare` exits with 101 or 1 like this, it has replaced the folders by then.
 
 ### Who gets placed
 Required notices get their time first. Bookings follow from the top of the sheet down, each on all of
@@ -185,6 +187,7 @@ screens.csv can also decide who's placed, and so can a row that's refused anyway
 `zones` is `all`, or names such as `east;west`. Dates are `2027-01-05` or `2027/1/5`, and both ends are
 included.
 
+### Old rows
 You can keep old rows as your record. A booking or a notice is *over* when its `from` and `until` are
 both valid dates, `until` isn't before `from`, and `until` is before the day being planned. It then
 counts as absent, whatever its other cells say. So its shop or zone may be gone, and another row may
@@ -366,8 +369,8 @@ counts, lengths, competitors, dates and zones. It's proved that it always passes
 - Spacing. It's the best that a short search finds, and not always the best there is. So a clip may
   play back to back where another order would avoid it.
 
-**Not tried at all:** nobody has run it on a FAT disk, with a card that's mounted inside OUT, or as a
-user who lacks permission for the files.
+**Not tried at all:** no test covers a FAT disk, a card that's mounted inside OUT, or a user
+who lacks permission for the files.
 
 The tests of whole commands are in src/end_to_end/, and the scripts in test/ try the built program.
 The longer proofs are in src/proofs/. To read a module without them, run `stet doc FILE --code`.

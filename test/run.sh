@@ -44,6 +44,23 @@ only_a_plain_file_is_a_clip() {
 check only_a_plain_file_is_a_clip mkdir
 check only_a_plain_file_is_a_clip mkfifo
 
+to_a_full_disk() { "$@" > /dev/full; }
+
+lost_output_only_changes_an_exit_code_of_0() {
+  write_ramen_mall
+  expect_exit 1 to_a_full_disk "$PROGRAM" prepare mall cards --date 2999-01-31
+  [ ! -s err ]
+  expect_copies cards/screens/改札 001_非常口.png 002_take.mp4 003_非常口.png 004_tora.mp4
+  expect_exit 101 to_a_full_disk "$PROGRAM" prepare mall cards --date 2999-02-01
+  expect_text err "couldn't write its standard output"
+  expect_copies cards/screens/改札 001_非常口.png 002_非常口.png 003_tora.mp4
+
+  write_sheet screens <<< 改札,east,10
+  expect_exit 2 to_a_full_disk "$PROGRAM" outlook mall --date 2999-02-01
+  [ ! -s err ]
+}
+check lost_output_only_changes_an_exit_code_of_0
+
 a_missing_mall_is_refused() {
   expect_exit 2 "$PROGRAM" preview missing
   expect_text err 'no such file or folder'
