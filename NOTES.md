@@ -21,66 +21,67 @@
     One that has too few cells as well as a stray quote can pass for a memo's second line.
 
 ## Other rules that a user would notice
-- Each shop has at most one category, and two different shops of one category compete. If a shop
-  straddles two categories, they have to be merged.
-- A booking is accepted a day at a time. One that's running is dropped, and listed as not placed, on
-  the day that a higher row or a required notice starts and takes its time, or that its separators
-  expire. `outlook` shows that beforehand.
-- "Placed first" means that required notices get their time before any booking. A loop also opens with
-  one, but the rest are spread through it.
-- A booking whose repeats can't be spaced is accepted, and the preview says that it plays back to
-  back.
-- If a booking needs later ones to separate it from its competitors, the earliest that fit are
-  accepted with it, ahead of their turn. One that would need separators of its own is a last resort.
-  No other combination is tried. So a 60 s loop with rows A and B (rivals, 10 s each), C (40 s), D and
-  E (10 s each) plays A, C and D, though A, B, D and E would fit.
-- Optional notices can separate competitors. A later booking can't take their time, unless it does
-  that job in their place.
-- The shortest optional notices do any separating. Then each turn at the spare time goes to the one
-  with the fewest plays that still fits. A tie goes to the shorter, and then to the earlier row.
-- A booking or an optional notice whose clip is missing, empty or not a plain file isn't placed. A
-  required notice like that stops the run, as does one that doesn't fit. Neither stops `outlook`,
-  which plans as if those clips had arrived, and says `no loops` where the notices don't fit.
-- A mistake in any row that isn't over stops the run for every screen. The old loops then stay,
-  expired clips and all, until it's mended.
-- A clip that can't be read stops `prepare`, but `preview` and `outlook` don't open the clips.
-- A link that dangles or loops within `clips/` only matters on a day that needs it.
-- Names and ids match whatever their case, spaces, invisible characters or character width. A clip's
-  name has to be exact. Ids are unique across notices and bookings.
+### The sheets
+- Names and ids match whatever their case, spaces, invisible characters or character width. Ids are
+  unique across notices and bookings.
+- Extra columns and blank rows are ignored, apart from README.md's rules on quotes and `weekdays`.
+- A shop has at most one category, so two categories that it straddles have to be merged. Its own
+  bookings don't compete with each other.
 - In a category, a voicing mark that's typed apart joins its letter, so `ハ゜ン` is `パン`, as `ﾊﾟﾝ` is.
 - A category's marks and the order of its parts count, so `tea/cake`, `tea&cake` and `cake/tea` are
   different categories, which overlap. So are `tea` and `tea/`.
 - Each row whose category overlaps that of a row above it is reported, even if that row was itself
   reported for an overlap.
-- A `weekdays` list has to leave its row a day between `from` and `until`, but that day may have
-  passed. If `until` is before `from`, that's reported instead.
-- Extra columns and blank rows are ignored, apart from README.md's rules on quotes and `weekdays`.
+- The day that a `weekdays` list has to leave its row may have passed. If `until` is before `from`,
+  that's reported instead.
 - Seconds have at most three decimals. Rows that share a clip have to agree on them if their dates
   overlap.
+- A screen's or a clip's name can't have a character that FAT forbids, or end in a dot. A screen's name
+  has at most 255 bytes.
+- A screens.csv with no screens stops the run.
+
+### The loops
+- A loop opens with a required notice, and the rest are spread through it.
+- A booking whose repeats can't be spaced is accepted, and the preview says that it plays back to
+  back.
 - Rows that share a clip each get their own plays, which are spaced as repeats of one clip.
-- There's no cap on a loop's plays. Billions run out of memory, with exit code 102, before any loop is
-  changed.
-- A screen's or a clip's name can't have a character that FAT forbids, or end in a dot.
-- A screen's name has at most 255 bytes. A copy's name that would be longer loses its middle.
-- A screen with nothing to play gets an empty folder. One that leaves screens.csv loses its folder,
-  but a screens.csv with no screens stops the run.
-- The mall's folder, its sheets and its clips can't be in OUT, even through a link. OUT may lie below
-  the mall's folder, but not in `clips/`.
+- If a booking needs later ones to separate it from its competitors, the earliest that fit are
+  accepted with it. One that would need separators of its own is a last resort. No other combination
+  is tried. So a 60 s loop with rows A and B (rivals, 10 s each), C (40 s), D and E (10 s each) plays
+  A, C and D, though A, B, D and E would fit.
+- A later booking can't take the time of optional notices that separate competitors, unless it does
+  that job in their place.
+- The shortest optional notices do any separating. Then each turn at the spare time goes to the one
+  with the fewest plays that still fits. A tie goes to the shorter, and then to the earlier row.
+- There's no cap on a loop's plays. Billions run out of memory before any loop is changed. The exit
+  code is then 102, unless the system kills the run first, which a shell shows as 137.
+
+### The clips
+- A clip's name has to be exact. One that's empty or isn't a plain file counts as missing, and a
+  booking or an optional notice whose clip is missing isn't placed.
+- A clip that can't be read stops `prepare`, but `preview` and `outlook` don't open the clips.
+- A link that dangles or loops within `clips/` only matters on a day that needs it.
+- If a clip changes while `prepare` is copying, the exit code is 3.
+
+### The folders
+- A screen with nothing to play gets an empty folder.
+- A copy's name that would be longer than 255 bytes loses its middle.
+- The mall's folder, its sheets and its clips can't be in OUT. OUT may lie below the mall's folder, but
+  not in `clips/`.
 - `prepare` stops if `OUT/screens`, a screen's folder or `OUT/.signloop` is a link. Any other link
   among the old loops is removed, and not followed.
-- Runs of `prepare` on one OUT take turns, and each reads the date and the sheets when its turn comes.
-  So a new OUT is made, with no loops, even if the sheets are then refused.
-- If a clip changes while `prepare` is copying, it keeps the old loops and exits with 3.
-- `prepare` refuses a past day. For a future day, it still replaces the folders at once, so players
-  that read OUT directly show that day's clips early.
-- `outlook` reads the sheets once, for its first day. So a mistake in a row that ends within the range
-  stops it, though `preview` would let that row off on the later days.
-- `outlook` refuses an `--until` before the first day without reading the sheets.
-- A clip that stops `outlook` does so before anything is printed. Of several, it names the one that's
-  needed first. It doesn't look at the clips of rows that are due on no day of the range.
-- The outlook begins a stretch just where different rows are due, so not at a `from` or after an
-  `until` that falls on the row's day off. A booking that's due on no day of the range isn't listed or
-  counted. The default range ends on the latest `until`, even if that's a day off.
-- The outlook's missing clips are in order of the first day that needs them, and then of the first row
-  that needs them on it, notices before bookings.
-- The outlook's counts have no commas, as in `1096 of 1096 days`.
+- A new OUT is made, with no loops, even if the sheets are then refused.
+- For a future day, `prepare` still replaces the folders at once, so players that read OUT directly
+  show that day's clips early.
+
+### The outlook
+- It reads the sheets once, for its first day. So a mistake in a row that ends within the range stops
+  it, though `preview` would let that row off on the later days.
+- It refuses an `--until` before the first day without reading the sheets.
+- A clip that stops it does so before anything is printed. Of several, it names the one that's needed
+  first.
+- A booking that's due on no day of the range isn't listed or counted. The default range ends on the
+  latest `until`, even if that's a day off.
+- Its missing clips are in order of the first day that needs them, and then of the first row that
+  needs them on it, notices before bookings.
+- Its counts have no commas, as in `1096 of 1096 days`.
